@@ -1,0 +1,20 @@
+# Notes
+
+## Open questions
+- **What is a "circular test"?** It's taken to be a test that needs the order of another tie, which
+  in turn needs the order of this one. Both ties stop there, and later steps aren't tried. A circle
+  of wins (A over B, B over C, C over A) is pointed out too, but it only leaves the teams level, so
+  they go on to the next step.
+- **How many games are "a few"?** Combinations are listed for up to 10 games left, which covers a
+  full last round of 20 teams. `--max-games` changes that.
+- **Is a team that has just left a tie a "higher finisher" for the rest of it?** Yes, if it left
+  upward.
+
+## Rules that must always hold
+1. Every team is in the seeding exactly once.
+2. A tiebreaker never puts a team above one with a better conference percentage.
+3. Percentages are compared exactly: teams stay tied if and only if their fractions are equal.
+4. A record among tied teams counts the games among the teams still tied, and no others.
+5. Neither the order of the file nor a team's name ever decides a seed.
+6. An unbroken tie or a circular test is reported, and no winner is picked.
+7. Each combination of winners is listed once, with the seeding that those results would give.

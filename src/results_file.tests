@@ -1,0 +1,39 @@
+test "each way to write a game is read" {
+  season = parse("""
+    teams: Oak, Ash State
+    Ash State 71, Oak 64
+    Oak 58, Route 66 60
+    route 66 beat ASH STATE
+    Oak vs Ash State
+    teams: Route 66
+    """)
+
+  expect season.names == ["Ash State", "Oak", "Route 66"]
+  expect season.played.map(game => (game.winner, game.loser)) == [(0, 1), (2, 1), (2, 0)]
+  expect season.remaining == [Fixture { first: 1, second: 0 }]
+}
+
+fn refusal(line: Str) -> Text {
+  _ = parse("teams: Ash, Elm\n{line}") catch mistake {
+    expect mistake.line_number == 1 + line.lines().size
+    return mistake.message
+  }
+
+  "accepted"
+}
+
+test "a wrong game is refused" {
+  expect refusal("Ash beat Oak") == `"Oak" isn't on a "teams:" line`
+  expect refusal("Ash vs ash") == "a team can't play itself"
+  expect refusal("Ash 70, Elm 70") == "a game can't end level"
+  expect refusal("Ash 70, Elm -3") == `expected a team and its points, but found "Elm -3"`
+  expect refusal("Ash 99999999999999999999, Elm 3").starts_with("expected a team and its points")
+  expect refusal("Ash at Elm").starts_with("expected a game")
+}
+
+test "a wrong list of teams is refused" {
+  expect refusal("teams: ELM") == `"ELM" is listed twice`
+  expect refusal("teams: Oak,") == "a team's name is missing"
+  expect refusal("teams: {each("Us vs Them", "beat", "a:b")}").starts_with("a team's name can't")
+  expect parse("# nothing") fails Mistake { line_number: none, .. }
+}

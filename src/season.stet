@@ -1,0 +1,42 @@
+// A conference's teams and games, and the records that follow from them.
+import ./fraction { Fraction }
+import ./groups { Group, Team }
+
+pub data Game { winner: Team, loser: Team }
+
+// A game that's still to be played.
+pub data Fixture { first: Team, second: Team }
+
+pub data Season { names: List<Text>, played: List<Game> = [], remaining: List<Fixture> = [] }
+
+pub data Record { wins: Size, losses: Size }
+
+pub fn Record.is_empty(self) -> Bool { @wins + @losses == 0 }
+
+// A team with no games stands at zero, as it does in printed standings.
+pub fn Record.percentage(self) -> Fraction {
+  claim result.numerator == @wins
+  claim if @wins + @losses > 0 { result.denominator == @wins + @losses }
+
+  Fraction { numerator: @wins, denominator: if @is_empty() { 1 } else { @wins + @losses } }
+}
+
+pub Record is Shown {
+  fn text(self) -> Text { "{@wins}-{@losses}" }
+}
+
+pub fn Season.teams(self) -> Group { List.filled_by(@names.size, team => Team(team)) }
+
+pub fn Season.conference_record(self, team: Team) -> Record {
+  Record {
+    wins: @played.count(game => game.winner == team),
+    losses: @played.count(game => game.loser == team),
+  }
+}
+
+pub fn Season.record_against(self, team: Team, opponents: [Team]) -> Record {
+  Record {
+    wins: @played.count(game => game.winner == team and opponents.has(game.loser)),
+    losses: @played.count(game => game.loser == team and opponents.has(game.winner)),
+  }
+}

@@ -1,0 +1,38 @@
+// What the procedure file and the results file have in common: lines, comments and errors.
+import unicode
+
+pub data Mistake { line_number: Int?, message: Text }
+
+// A line without its comment, and with one space between words.
+pub data Line { number: Int, indentation: Text, text: Text }
+
+pub fn Line.mistake(self, message: Str) -> Mistake { Mistake { line_number: @number, message } }
+
+// Returns the lines that say something.
+pub fn lines(file: Str) -> List<Line> {
+  var found = List<Line>()
+  for index, written in file.lines() {
+    (content, _) = written.cut('#')
+    line = Line {
+      number: index + 1,
+      indentation: content.trim_suffix(content.trim_start()),
+      text: unicode.words(content).join(" "),
+    }
+
+    // Names from the files are printed, so they mustn't be able to control the terminal.
+    if line.text.char_list().any(character => character.is_unsafe_to_print()) {
+      fail line.mistake("this line has a control character")
+    }
+
+    if not line.text.is_empty() { found.push(line) }
+  }
+
+  found
+}
+
+test "comments, blank lines and extra spaces are dropped" {
+  expect lines("\u{feff}# title\r\n\r\n \tAsh \t beat\u{a0}Elm # at home\r\n")
+    == [Line { number: 3, indentation: " \t", text: "Ash beat Elm" }]
+}
+
+expect lines("fine\nAsh\u{1b}[2J") fails Mistake { line_number: some(2), .. }

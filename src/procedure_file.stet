@@ -1,0 +1,115 @@
+// Reads a procedure file. README.md describes the language.
+import ./procedure { Action, Instruction, Procedure, Section, Sizes, Step, Test, any_size }
+import ./source { Line, Mistake }
+
+const tests: List<(Text, Test)> = [
+  ("record among tied teams", :among_tied(:any_number)),
+  ("record among tied teams, if all have met", :among_tied(:at_least_once)),
+  ("record among tied teams, if all have met equally often", :among_tied(:equally_often)),
+]
+
+fn parse_test(line: Line, wording: Str) -> Test {
+  for (known, test) in tests {
+    if wording.equals_no_case_ascii(known) { return test }
+  }
+
+  choices = tests.map(((known, _)) => "\n  {known}").join("")
+  fail line.mistake("\"{wording}\" isn't a test. The tests are:{choices}")
+}
+
+// Reads "2 teams" or "3 or more teams".
+fn parse_sizes(line: Line, phrase: Str) -> Sizes {
+  if phrase.cut(' ') is (digits, some(rest)) and digits.to_int() is some(count) {
+    if count < 2 { fail line.mistake("a tie has at least 2 teams") }
+    if rest == "teams" { return :exactly(count) }
+    if rest == "or more teams" { return :at_least(count) }
+  }
+
+  fail line.mistake("expected \"N teams\" or \"N or more teams\", but found \"{phrase}\"")
+}
+
+fn parse_heading(line: Line) -> Sizes {
+  phrase = line.text.lower_ascii()
+  sizes = phrase.strip_prefix("for ")?.strip_suffix(":")
+    else fail line.mistake(`expected a heading, such as "for 2 teams:" or "for any tie:"`)
+  if sizes == "any tie" { any_size } else { parse_sizes(line, sizes) }
+}
+
+fn parse_condition(line: Line, condition: Str) -> Sizes {
+  if condition == "a team separates" { return any_size }
+  sizes = condition.strip_suffix(" remain")
+    else fail line.mistake(`expected "when a team separates," or "when N teams remain,"`)
+  parse_sizes(line, sizes)
+}
+
+fn add_instruction(edit instructions: List<Instruction>, line: Line) {
+  phrase = line.text.lower_ascii()
+  (condition, wording) = phrase.trim_prefix("when ").cut(',')
+  remaining = parse_condition(line, condition)
+  action = Action.all.first_where(known => wording?.trim() == known.wording)
+    else fail line.mistake(`expected a comma, and then "start over", "repeat this step" or "go on"`)
+
+  if instructions.any(earlier => earlier.remaining.covers(remaining)) {
+    fail line.mistake("this would never apply, because an instruction above it covers its case")
+  }
+
+  instructions.push(Instruction { remaining, action })
+}
+
+// Reports name a step by its number, so the file's numbers have to be the same ones.
+fn parse_step(line: Line, number: Int) -> Step {
+  wording = line.text.strip_prefix("{number}. ")
+    else fail line.mistake("expected a line that begins with \"{number}. \", \"when\" or \"for\"")
+  Step { wording, test: parse_test(line, wording) }
+}
+
+fn begins_with(line: Line, word: Str) -> Bool { line.text.cut(' ').0.equals_no_case_ascii(word) }
+
+// A tab has no fixed width, so a line is refused if its depth would depend on that.
+fn is_indented_under(line: Line, step_line: Line) -> Bool {
+  if step_line.indentation.starts_with(line.indentation) { return false }
+  if line.indentation.starts_with(step_line.indentation) { return true }
+  fail line.mistake("this line and its step are indented with different mixes of tabs and spaces")
+}
+
+fn parse_section(heading: Line, body: [Line]) -> Section {
+  var section = Section { sizes: parse_heading(heading) }
+  var last_step_line: Line? = none
+  for line in body {
+    if not begins_with(line, "when") {
+      section.steps.push(parse_step(line, section.steps.size + 1))
+      last_step_line = line
+    } else if last_step_line is some(step_line) and is_indented_under(line, step_line) {
+      add_instruction(edit section.steps[section.steps.size - 1].instructions, line)
+    } else {
+      add_instruction(edit section.instructions, line)
+    }
+  }
+
+  if section.steps.is_empty() { fail heading.mistake("this section has no steps") }
+  section
+}
+
+pub fn parse(file: Str) -> Procedure {
+  lines = source.lines(file)
+  if lines.is_empty() {
+    fail Mistake { line_number: none, message: "the procedure is empty" }
+  }
+
+  var sections = List<Section>(), rest = lines[..]
+  while rest.first() is some(heading) {
+    below = rest[1..]
+    end = below.find_where(line => begins_with(line, "for")) else below.size
+    section = parse_section(heading, below[..end])
+    for earlier in sections {
+      if earlier.sizes.covers(section.sizes) or section.sizes.covers(earlier.sizes) {
+        fail heading.mistake("this overlaps the section for {earlier.sizes}")
+      }
+    }
+
+    sections.push(section)
+    rest = below[end..]
+  }
+
+  Procedure { sections }
+}

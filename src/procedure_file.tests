@@ -1,0 +1,62 @@
+import ./procedure { Position }
+
+test "a tie starts in the section for its size" {
+  parsed = parse("""
+    For 4 or more teams:
+      1. Record among tied teams, if all have met
+    for 2 teams:
+      1. record among tied teams
+    """)
+
+  expect parsed.sections[0].steps[0].test == :among_tied(:at_least_once)
+  expect parsed.start(2) == Position { section: 1, step: 0 }
+  expect parsed.start(3) is none
+  expect parsed.start(each(4, 9)) == Position { section: 0, step: 0 }
+}
+
+test "an indented instruction is its step's, and any other is the whole section's" {
+  parsed = parse("""
+    for any tie:
+      1. record among tied teams
+      2. record among tied teams
+         when 3 teams remain, repeat this step
+      when 3 or more teams remain, start over
+    """)
+
+  first = Position { section: 0, step: 0 }
+  expect parsed.action_after(first, 2) == :go_on
+  expect parsed.action_after(first, 3) == :start_over
+  expect parsed.action_after(first.next(), 3) == :repeat_step
+  expect parsed.action_after(first.next(), 4) == :start_over
+}
+
+fn refusal(rest: Str) -> Text {
+  _ = parse("for 3 or more teams:\n  1. record among tied teams\n{rest}") catch mistake {
+    return "{mistake.line_number else 0}: {mistake.message}"
+  }
+
+  "accepted"
+}
+
+test "a wrong step is refused" {
+  expect refusal("3. record among tied teams").starts_with(`3: expected a line that begins with "2`)
+  expect refusal("2. height").starts_with("3: \"height\" isn't a test. The tests are:\n  record")
+}
+
+test "a wrong section is refused" {
+  expect refusal("for 2 teams:") == "3: this section has no steps"
+  expect refusal("for 1 teams:") == "3: a tie has at least 2 teams"
+  expect refusal("for two teams:").starts_with(`3: expected "N teams"`)
+  expect refusal("for {each("any tie", "4 teams", "5 or more teams")}:\n1. record among tied teams")
+    == "3: this overlaps the section for 3 or more teams"
+  expect parse("1. record among tied teams") fails Mistake { line_number: some(1), .. }
+  expect parse("") fails Mistake { line_number: none, .. }
+}
+
+test "a wrong instruction is refused" {
+  expect refusal("when it rains, go on").starts_with(`3: expected "when a team separates,"`)
+  expect refusal("when a team separates{each("", ", stop")}").starts_with("3: expected a comma")
+  expect refusal("when a team separates, go on\nwhen 2 teams remain, start over")
+    .starts_with("4: this would never apply")
+  expect refusal("\twhen a team separates, go on").contains("tabs and spaces")
+}

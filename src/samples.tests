@@ -1,0 +1,31 @@
+// Short ways for tests to write seasons, whose teams are named by one letter.
+import ./place { Place }
+import ./procedure_file
+import ./results_file
+import ./season { Season }
+import ./seeding
+
+// In `games`, "AB" means that A beat B, and "A?B" that they have yet to play.
+pub fn results(games: Str) -> Text {
+  letters = Set.of(games.bytes.filter(letter => letter.is_letter())).keys()
+  var text = "teams: {letters.map(letter => "{Char(letter)}").join(", ")}\n"
+  for game in games.words() {
+    verb = if game.has('?') { "vs" } else { "beat" }
+    text.add("{game.first_bytes(1)} {verb} {game.last_bytes(1)}\n")
+  }
+
+  text
+}
+
+// Writes a seeding as in "A BC D", where B and C are still tied.
+pub fn spelled(season: Season, places: [Place]) -> Text {
+  places.map(shared => shared.teams.map(team => season.names[team]).join("")).join(" ")
+}
+
+pub fn order(procedure: Str, games: Str) -> Text {
+  season = results_file.parse(results(games))
+  spelled(season, seeding.seed(procedure_file.parse(procedure), season))
+}
+
+// A, B and C are 4-4. Among themselves C is 3-1, and A and B are 2-3. B leads A by 2-1.
+pub const three_way_tie = "CA AC CB CB BA BA AB AD AD DA BD BD DB CD DC DC DC DE DE DE"

@@ -1,0 +1,81 @@
+// Runs a procedure. The standings begin as one place for each conference percentage, and each step
+// either leaves a place whole or replaces it with smaller ones.
+import ./compare
+import ./groups { Group, split }
+import ./place { Place, Status, Turn, first_seed }
+import ./procedure { Position, Procedure }
+import ./season { Season }
+
+fn starting_status(procedure: Procedure, size: Int) -> Status {
+  if size == 1 { return :seeded }
+  if procedure.start(size) is some(position) { :due(position) } else { :no_section }
+}
+
+fn by_conference_record(procedure: Procedure, season: Season) -> List<Place> {
+  teams = season.teams()
+  percentages = teams.map(team => season.conference_record(team).percentage())
+  split(teams, team => percentages[team])
+    .map(group => Place { teams: group, trail: [], status: starting_status(procedure, group.size) })
+}
+
+// Makes the place for one of the groups that `turn` has split `tie` into.
+fn smaller_place(procedure: Procedure, tie: Place, turn: Turn, teams: Group) -> Place {
+  if teams.size == 1 {
+    return Place { teams, trail: tie.trail + [turn], status: :seeded }
+  }
+
+  action = procedure.action_after(turn.position, teams.size)
+  status: Status = match action {
+    :start_over => starting_status(procedure, teams.size)
+    :repeat_step => :due(turn.position)
+    :go_on => :due(turn.position.next())
+  }
+
+  Place { teams, trail: tie.trail + [Turn { ..turn, action }], status }
+}
+
+// Runs one step on the tie at `index`, and returns the places that replace it.
+fn take_step(
+  procedure: Procedure,
+  season: Season,
+  places: [Place],
+  index: Size,
+  position: Position,
+) -> List<Place> {
+  tie = places[index]
+  step = procedure.step(position) else return [Place { ..tie, status: :out_of_steps }]
+  finding = compare.run(step.test, season, places, index)
+  turn = Turn {
+    position,
+    teams: tie.teams,
+    first_seed: first_seed(places, index),
+    finding: Frozen.of(finding),
+  }
+
+  status: Status = match turn.finding.verdict {
+    :separated(parts) => return parts.map(teams => smaller_place(procedure, tie, turn, teams))
+    :level => :due(position.next())
+  }
+
+  [Place { ..tie, trail: tie.trail + [turn], status }]
+}
+
+// Finds the highest tie that has a step to run.
+fn next_tie(places: [Place]) -> (Size, Position)? {
+  for index, tie in places {
+    if tie.status is :due(position) { return (index, position) }
+  }
+
+  none
+}
+
+// Returns the places from the first seed to the last. A place with several teams is an open tie.
+pub fn seed(procedure: Procedure, season: Season) -> List<Place> {
+  var places = by_conference_record(procedure, season)
+  while next_tie(places) is some((index, position)) {
+    replacements = take_step(procedure, season, places, index, position)
+    places = places[..index] + replacements + places[index + 1..]
+  }
+
+  places
+}

@@ -25,6 +25,8 @@ pub type Status = seeded | due(Position) | no_section | out_of_steps
 // One team with its seed, or several that share a run of seeds.
 pub data Place { teams: Group, trail: List<Turn>, status: Status }
 
+pub fn Place.is_tie(self) -> Bool { @teams.size > 1 }
+
 pub fn first_seed(places: [Place], index: Size) -> Int {
   1 + places[..index].sum(above => above.teams.size)
 }

@@ -1,0 +1,89 @@
+// Puts a place's trail into words. Each seed's account stands alone, so that it can be quoted.
+import ./groups { Group }
+import ./place { Evidence, Place, Records, Turn, first_seed }
+import ./procedure { Action, Procedure }
+import ./season { Season }
+import ./wording { joined, names, seed_range, seeds, step_name }
+
+fn records_text(season: Season, records: Records) -> Text {
+  entries = records.map((team, record) => {
+    if record.is_empty() { return "{season.names[team]} no games" }
+    "{season.names[team]} {record} ({record.percentage().lowest_terms()})"
+  })
+
+  is_comparable = records.all((_, record) => not record.is_empty())
+  entries.join(", ") + if is_comparable { "." } else { ", so they can't be compared." }
+}
+
+fn evidence_text(season: Season, evidence: Evidence) -> Text {
+  match evidence {
+    :among_tied(records) => records_text(season, records)
+    :never_met(one, other) => "It doesn't apply: {names(season, [one, other])} haven't met."
+    :met_unequally => "It doesn't apply: some of these teams have met more often than others."
+  }
+}
+
+fn separation_text(season: Season, parts: [Group], first: Int) -> Text {
+  var clauses = List<Text>(), seed = first
+  for teams in parts {
+    verb = if teams.size == 1 { "takes" } else { "stay tied for" }
+    clauses.push("{names(season, teams)} {verb} {seeds(seed, teams.size)}")
+    seed += teams.size
+  }
+
+  "{clauses.join("; ")}."
+}
+
+fn verdict_text(season: Season, turn: Turn) -> Text {
+  match turn.finding.verdict {
+    :level => "Nobody separates."
+    :separated(parts) => separation_text(season, parts, turn.first_seed)
+  }
+}
+
+fn turn_lines(procedure: Procedure, season: Season, turn: Turn, own: Place) -> List<Text> {
+  step = procedure.step(turn.position) else panic("a turn is only made by running a step")
+  var lines: List<Text> = ["{step_name(procedure, turn.position)}: {step.wording}"]
+  for evidence in turn.finding.evidence { lines.push("  {evidence_text(season, evidence)}") }
+  lines.push("  {verdict_text(season, turn)}")
+
+  if turn.action is some(action) and turn.finding.verdict is :separated(parts) {
+    smaller = parts.first_where(teams => teams.has(own.teams[0]))
+      else panic("a place comes from one of the parts")
+    lines.push("  {names(season, smaller)} {action.wording}.")
+  }
+
+  lines
+}
+
+fn conference_line(season: Season, own: Place) -> Text {
+  percentage = season.conference_record(own.teams[0]).percentage().lowest_terms()
+  level = if own.trail.first() is some(turn) { turn.teams } else { own.teams }
+  if level.size == 1 {
+    return "No other team has a conference percentage of {percentage}."
+  }
+
+  "{names(season, level)} share a conference percentage of {percentage}."
+}
+
+// Returns none for a team that has its seed.
+fn why_open(own: Place) -> Text? {
+  match own.status {
+    :seeded => none
+    :no_section => "UNBROKEN TIE: the procedure has no section for {own.teams.size} teams."
+    :out_of_steps => "UNBROKEN TIE: the procedure has no more steps."
+    :due(_) => panic("a seeding isn't finished while a step is due")
+  }
+}
+
+pub fn explain(procedure: Procedure, season: Season, places: [Place], index: Size) -> Text {
+  own = places[index]
+  var lines: List<Text> = [conference_line(season, own)]
+  for turn in own.trail { lines.append(turn_lines(procedure, season, turn, own)) }
+  if why_open(own) is some(reason) { lines.push("{reason} No winner is picked.") }
+
+  title = if own.teams.size == 1 { "Seed" } else { "Seeds" }
+  range = seed_range(first_seed(places, index), own.teams.size)
+  holders = own.teams.map(team => "{season.names[team]} ({season.conference_record(team)})")
+  "{title} {range}: {joined(holders)}\n" + lines.map(line => "  {line}\n").join("")
+}

@@ -1,0 +1,35 @@
+// The report on one seeding: a table, and then the reasoning for each seed.
+import unicode
+import ./place { Place, first_seed }
+import ./procedure { Procedure }
+import ./reasoning
+import ./season { Season }
+import ./wording { seed_range, step_name }
+
+fn decided_by(procedure: Procedure, own: Place) -> Text {
+  if own.is_tie() { return "UNBROKEN TIE" }
+  turn = own.trail.last() else return "Conference record"
+  step_name(procedure, turn.position)
+}
+
+fn seed_table(procedure: Procedure, season: Season, places: [Place]) -> Text {
+  var rows: List<List<Text>> = [["Seed", "Team", "Record", "Decided by"]]
+  for index, own in places {
+    range = seed_range(first_seed(places, index), own.teams.size)
+    reason = decided_by(procedure, own)
+    for team in own.teams {
+      rows.push([range, season.names[team], "{season.conference_record(team)}", reason])
+    }
+  }
+
+  unicode.format_table(rows, [:right, :left, :right])
+}
+
+pub fn seeding_report(procedure: Procedure, season: Season, places: [Place]) -> Text {
+  var text = seed_table(procedure, season, places)
+  for index in 0..places.size {
+    text.add("\n{reasoning.explain(procedure, season, places, index)}")
+  }
+
+  text
+}

@@ -1,0 +1,31 @@
+// Phrases that the reports share.
+import ./groups { Team }
+import ./procedure { Position, Procedure }
+import ./season { Season }
+
+pub fn joined(items: [Text]) -> Text {
+  if items.size <= 2 { return items.join(" and ") }
+  "{items[..items.size - 1].join(", ")} and {items[items.size - 1]}"
+}
+
+pub fn names(season: Season, teams: [Team]) -> Text {
+  joined(teams.map(team => season.names[team]))
+}
+
+pub fn seed_range(first: Int, count: Int) -> Text {
+  if count == 1 { "{first}" } else { "{first}-{first + count - 1}" }
+}
+
+pub fn seeds(first: Int, count: Int) -> Text {
+  "{if count == 1 { "seed" } else { "seeds" }} {seed_range(first, count)}"
+}
+
+pub fn step_name(procedure: Procedure, at: Position) -> Text {
+  "Step {at.step + 1} for {procedure.sections[at.section].sizes}"
+}
+
+expect joined(["a"]) == "a"
+expect joined(["a", "b"]) == "a and b"
+expect joined(["a", "b", "c"]) == "a, b and c"
+expect seeds(2, 1) == "seed 2"
+expect seeds(2, 3) == "seeds 2-4"

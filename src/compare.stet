@@ -1,7 +1,7 @@
 // The language's tests, each of which compares the teams of one tie.
-import ./groups { Team, split }
+import ./groups { Group, Team, split }
 import ./place { Evidence, Finding, Place, Records, Verdict }
-import ./procedure { Meetings, Test }
+import ./procedure { Meetings, Reach, Test, TiedOpponents }
 import ./season { Season }
 
 fn records_against(season: Season, teams: [Team], opponents: [Team]) -> Records {
@@ -40,10 +40,74 @@ fn among_tied(season: Season, teams: [Team], meetings: Meetings) -> Finding {
   Finding { evidence: [:among_tied(records)], verdict: by_records(teams, records) }
 }
 
+fn against_together(season: Season, teams: [Team], opponents: Group) -> Finding {
+  if opponents.is_empty() {
+    return Finding { evidence: [:no_opponents], verdict: :level }
+  }
+
+  records = records_against(season, teams, opponents)
+  Finding { evidence: [:against(opponents, records)], verdict: by_records(teams, records) }
+}
+
+// The opponents share a place, so any of them may turn out to come first. There's a verdict only
+// if all those that would separate the teams would do it in the same way.
+fn against_in_any_order(season: Season, teams: [Team], opponents: Group) -> Finding {
+  findings = opponents.map(opponent => against_together(season, teams, [opponent]))
+  var evidence = findings.flat_map(finding => finding.evidence)
+  decisive = findings.filter(finding => finding.verdict is not :level)
+  first = decisive.first() else return Finding { evidence, verdict: :level }
+  if decisive.any(finding => finding.verdict != first.verdict) {
+    return Finding { evidence, verdict: :needs_order(opponents) }
+  }
+
+  if opponents.size > 1 { evidence.push(:any_order(opponents)) }
+  Finding { evidence, verdict: first.verdict }
+}
+
+fn teams_of(places: [Place]) -> Group { places.flat_map(other => other.teams).sorted() }
+
+fn opponent_groups(places: [Place], tied: TiedOpponents) -> List<Group> {
+  match tied {
+    :in_seed_order => places.map(other => other.teams)
+    :together => places.chunks_by(other => other.tier).map(tier => teams_of(tier))
+  }
+}
+
+// Goes down the standings, until an opponent separates the tie at `index`.
+fn walk(
+  season: Season,
+  places: [Place],
+  index: Size,
+  reach: Reach,
+  tied: TiedOpponents,
+) -> Finding {
+  teams = places[index].teams
+  var stops = opponent_groups(places[..index], tied)
+  if reach is :other_teams { stops.append(opponent_groups(places[index + 1..], tied)) }
+  if stops.is_empty() {
+    return Finding { evidence: [:no_opponents], verdict: :level }
+  }
+
+  var evidence = List<Evidence>()
+  for opponents in stops {
+    finding = match tied {
+      :in_seed_order => against_in_any_order(season, teams, opponents)
+      :together => against_together(season, teams, opponents)
+    }
+
+    evidence.extend(finding.evidence)
+    if finding.verdict is not :level { return Finding { evidence, verdict: finding.verdict } }
+  }
+
+  Finding { evidence, verdict: :level }
+}
+
 // Runs a test on the tie at `index`.
 pub fn run(test: Test, season: Season, places: [Place], index: Size) -> Finding {
   teams = places[index].teams
   match test {
     :among_tied(meetings) => among_tied(season, teams, meetings)
+    :higher_combined => against_together(season, teams, teams_of(places[..index]))
+    :walk(reach, tied) => walk(season, places, index, reach, tied)
   }
 }

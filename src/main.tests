@@ -1,6 +1,6 @@
 // These tests run the real main on a simulated machine.
 import server/scenarios { CommandResult, run_command, start_command }
-import ./samples { results, three_way_tie }
+import ./samples { interlocked_ties, results, three_way_tie }
 
 const restarting = """
   for 2 teams:
@@ -82,6 +82,44 @@ test "an unbroken tie shares its seeds, and says why" with scenarios {
   ])
   expect_open_tie(restarting, results("AB BC CD DA"), ["has no section for 4 teams."])
   expect_open_tie(restarting, results("AC BC"), ["B no games, so they can't be compared."])
+}
+
+test "a circular test names the ties in its circle" with scenarios {
+  expect_open_tie("for any tie:\n1. record against each other team", results(interlocked_ties), [
+    " 1-2  A        2-1  CIRCULAR TEST\n",
+    "Against C: A 1-0 (1), B 0-1 (0).\n    Against D: A 0-1 (0), B 1-0 (1).\n",
+    "CIRCULAR TEST: the order of A and B needs that of C and D, which needs that of A and B.",
+    "CIRCULAR TEST: the order of C and D needs that of A and B, which needs that of C and D.",
+  ])
+}
+
+test "a tie that waits on a circle isn't called circular itself" with scenarios {
+  games = "{interlocked_ties} FA AG GB BF EF EG"
+  expect_open_tie("for any tie:\n1. record against each other team", results(games), [
+    "CIRCULAR TEST: the order of A and B",
+    " 6-7  F        1-2  UNBROKEN TIE\n",
+    "UNBROKEN TIE: it waits on the tie of A and B, which stays open.",
+  ])
+}
+
+test "a step that had to wait is told once, as it finally ran" with scenarios {
+  procedure = "for any tie:\n1. record among tied teams\n2. record against each other team"
+  account = """
+    Seed 1: A (2-1)
+      A and B share a conference percentage of 2/3.
+      Step 1 for any tie: record among tied teams
+        A no games, B no games, so they can't be compared.
+        Nobody separates.
+      Step 2 for any tie: record against each other team
+        Against C: A 1-0 (1), B 0-1 (0).
+        A takes seed 1; B takes seed 2.
+
+    Seed 2
+    """
+
+  with_files(procedure, results("{interlocked_ties} CD DE EC"), () => {
+    expect run_command("p r").stdout.contains(account)
+  })
 }
 
 fn refused(message: Str) -> CommandResult {

@@ -6,9 +6,19 @@ import ./season { Record }
 pub type Records = Map<Team, Record>
 
 // One thing that a test looked at.
-pub type Evidence = among_tied(Records) | never_met(Team, Team) | met_unequally
+pub type Evidence =
+  | among_tied(Records)
+  | never_met(Team, Team)
+  | met_unequally
+  | against(Group, Records)
+  | no_opponents
+  | any_order(Group)  // These opponents are tied, but each order of them gives the same verdict.
 
-pub type Verdict = level | separated(List<Group>)
+pub type Verdict =
+  | level
+  | separated(List<Group>)
+  | needs_order(Group)  // The answer depends on how this other tie is broken.
+
 pub data Finding { evidence: List<Evidence>, verdict: Verdict }
 
 // One step, run on one tie.
@@ -20,13 +30,32 @@ pub data Turn {
   action: Action? = none,  // What this place was told to do, if the step left it in a smaller tie.
 }
 
-pub type Status = seeded | due(Position) | no_section | out_of_steps
+pub type Status = seeded | due(Position) | waiting(Position, Group) | no_section | out_of_steps
 
 // One team with its seed, or several that share a run of seeds.
-pub data Place { teams: Group, trail: List<Turn>, status: Status }
+pub data Place {
+  teams: Group,
+  tier: Size,  // Places have the same tier if they have the same conference percentage.
+  trail: List<Turn>,
+  status: Status,
+}
 
 pub fn Place.is_tie(self) -> Bool { @teams.size > 1 }
 
 pub fn first_seed(places: [Place], index: Size) -> Int {
   1 + places[..index].sum(above => above.teams.size)
+}
+
+// If the tie at `index` waits on itself through other ties, returns those, in the order that each
+// waits on the next.
+pub fn waiting_circle(places: [Place], index: Size) -> List<Group>? {
+  var chain = List<Group>(), current = index
+  while places[current].status is :waiting(_, awaited) and not chain.has(awaited) {
+    if awaited == places[index].teams { return chain }
+    chain.push(awaited)
+    current = places.find_where(other => other.teams == awaited)
+      else panic("in a finished seeding, a tie only waits on one that's still whole")
+  }
+
+  none
 }

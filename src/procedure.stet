@@ -32,7 +32,14 @@ pub Sizes is Shown {
 // How often the tied teams must have met, for their record among themselves to count.
 pub type Meetings = any_number | at_least_once | equally_often
 
-pub type Test = among_tied(Meetings)
+// How far down the standings a walk goes.
+pub type Reach = higher_finishers | other_teams
+
+// How a walk meets opponents who are tied themselves: one by one as they're seeded, or as one
+// opponent for each conference percentage, however that tie is broken.
+pub type TiedOpponents = in_seed_order | together
+
+pub type Test = among_tied(Meetings) | higher_combined | walk(Reach, TiedOpponents)
 
 // What a group that's still tied does after a step has separated it from other teams.
 pub table Action | wording: Str {

@@ -1,6 +1,6 @@
 // Puts a place's trail into words. Each seed's account stands alone, so that it can be quoted.
 import ./groups { Group }
-import ./place { Evidence, Place, Records, Turn, first_seed }
+import ./place { Evidence, Place, Records, Turn, first_seed, waiting_circle }
 import ./procedure { Action, Procedure }
 import ./season { Season }
 import ./wording { joined, names, seed_range, seeds, step_name }
@@ -20,6 +20,10 @@ fn evidence_text(season: Season, evidence: Evidence) -> Text {
     :among_tied(records) => records_text(season, records)
     :never_met(one, other) => "It doesn't apply: {names(season, [one, other])} haven't met."
     :met_unequally => "It doesn't apply: some of these teams have met more often than others."
+    :against(opponents, records) =>
+      "Against {names(season, opponents)}: {records_text(season, records)}"
+    :no_opponents => "There are no such teams."
+    :any_order(opponents) => "The answer is the same in any order of {names(season, opponents)}."
   }
 }
 
@@ -38,6 +42,7 @@ fn verdict_text(season: Season, turn: Turn) -> Text {
   match turn.finding.verdict {
     :level => "Nobody separates."
     :separated(parts) => separation_text(season, parts, turn.first_seed)
+    :needs_order(awaited) => "The answer depends on the order of {names(season, awaited)}."
   }
 }
 
@@ -66,12 +71,22 @@ fn conference_line(season: Season, own: Place) -> Text {
   "{names(season, level)} share a conference percentage of {percentage}."
 }
 
+fn why_waiting(season: Season, places: [Place], index: Size, awaited: Group) -> Text {
+  circle = waiting_circle(places, index)
+    else return "UNBROKEN TIE: it waits on the tie of {names(season, awaited)}, which stays open."
+  own = names(season, places[index].teams)
+  links = circle.map(teams => "that of {names(season, teams)}, which needs ").join("")
+  "CIRCULAR TEST: the order of {own} needs {links}that of {own}."
+}
+
 // Returns none for a team that has its seed.
-fn why_open(own: Place) -> Text? {
+fn why_open(season: Season, places: [Place], index: Size) -> Text? {
+  own = places[index]
   match own.status {
     :seeded => none
     :no_section => "UNBROKEN TIE: the procedure has no section for {own.teams.size} teams."
     :out_of_steps => "UNBROKEN TIE: the procedure has no more steps."
+    :waiting(_, awaited) => why_waiting(season, places, index, awaited)
     :due(_) => panic("a seeding isn't finished while a step is due")
   }
 }
@@ -80,7 +95,7 @@ pub fn explain(procedure: Procedure, season: Season, places: [Place], index: Siz
   own = places[index]
   var lines: List<Text> = [conference_line(season, own)]
   for turn in own.trail { lines.append(turn_lines(procedure, season, turn, own)) }
-  if why_open(own) is some(reason) { lines.push("{reason} No winner is picked.") }
+  if why_open(season, places, index) is some(reason) { lines.push("{reason} No winner is picked.") }
 
   title = if own.teams.size == 1 { "Seed" } else { "Seeds" }
   range = seed_range(first_seed(places, index), own.teams.size)

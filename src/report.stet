@@ -1,12 +1,14 @@
 // The report on one seeding: a table, and then the reasoning for each seed.
 import unicode
-import ./place { Place, first_seed }
+import ./place { Place, first_seed, waiting_circle }
 import ./procedure { Procedure }
 import ./reasoning
 import ./season { Season }
 import ./wording { seed_range, step_name }
 
-fn decided_by(procedure: Procedure, own: Place) -> Text {
+fn decided_by(procedure: Procedure, places: [Place], index: Size) -> Text {
+  own = places[index]
+  if waiting_circle(places, index) is not none { return "CIRCULAR TEST" }
   if own.is_tie() { return "UNBROKEN TIE" }
   turn = own.trail.last() else return "Conference record"
   step_name(procedure, turn.position)
@@ -16,7 +18,7 @@ fn seed_table(procedure: Procedure, season: Season, places: [Place]) -> Text {
   var rows: List<List<Text>> = [["Seed", "Team", "Record", "Decided by"]]
   for index, own in places {
     range = seed_range(first_seed(places, index), own.teams.size)
-    reason = decided_by(procedure, own)
+    reason = decided_by(procedure, places, index)
     for team in own.teams {
       rows.push([range, season.names[team], "{season.conference_record(team)}", reason])
     }

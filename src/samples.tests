@@ -29,3 +29,6 @@ pub fn order(procedure: Str, games: Str) -> Text {
 
 // A, B and C are 4-4. Among themselves C is 3-1, and A and B are 2-3. B leads A by 2-1.
 pub const three_way_tie = "CA AC CB CB BA BA AB AD AD DA BD BD DB CD DC DC DC DE DE DE"
+
+// A and B are 2-1, and C and D are 1-1. A leads B if C leads D, and C leads D if B leads A.
+pub const interlocked_ties = "AC CB BD DA AE BE"

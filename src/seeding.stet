@@ -14,14 +14,21 @@ fn starting_status(procedure: Procedure, size: Int) -> Status {
 fn by_conference_record(procedure: Procedure, season: Season) -> List<Place> {
   teams = season.teams()
   percentages = teams.map(team => season.conference_record(team).percentage())
-  split(teams, team => percentages[team])
-    .map(group => Place { teams: group, trail: [], status: starting_status(procedure, group.size) })
+  tiers = split(teams, team => percentages[team])
+  List.filled_by(tiers.size, tier => {
+    Place {
+      teams: tiers[tier],
+      tier,
+      trail: [],
+      status: starting_status(procedure, tiers[tier].size),
+    }
+  })
 }
 
 // Makes the place for one of the groups that `turn` has split `tie` into.
 fn smaller_place(procedure: Procedure, tie: Place, turn: Turn, teams: Group) -> Place {
   if teams.size == 1 {
-    return Place { teams, trail: tie.trail + [turn], status: :seeded }
+    return Place { ..tie, teams, trail: tie.trail + [turn], status: :seeded }
   }
 
   action = procedure.action_after(turn.position, teams.size)
@@ -31,7 +38,14 @@ fn smaller_place(procedure: Procedure, tie: Place, turn: Turn, teams: Group) -> 
     :go_on => :due(turn.position.next())
   }
 
-  Place { teams, trail: tie.trail + [Turn { ..turn, action }], status }
+  Place { ..tie, teams, trail: tie.trail + [Turn { ..turn, action }], status }
+}
+
+// A tie that waited runs the same step again, so it drops the turn that came to nothing.
+fn resumed(tie: Place) -> Place {
+  var trail = copy tie.trail
+  if tie.status is :waiting(_, _) { _ = trail.pop() }
+  Place { ..tie, trail }
 }
 
 // Runs one step on the tie at `index`, and returns the places that replace it.
@@ -42,7 +56,7 @@ fn take_step(
   index: Size,
   position: Position,
 ) -> List<Place> {
-  tie = places[index]
+  tie = resumed(places[index])
   step = procedure.step(position) else return [Place { ..tie, status: :out_of_steps }]
   finding = compare.run(step.test, season, places, index)
   turn = Turn {
@@ -55,15 +69,19 @@ fn take_step(
   status: Status = match turn.finding.verdict {
     :separated(parts) => return parts.map(teams => smaller_place(procedure, tie, turn, teams))
     :level => :due(position.next())
+    :needs_order(awaited) => :waiting(position, awaited)
   }
 
   [Place { ..tie, trail: tie.trail + [turn], status }]
 }
 
-// Finds the highest tie that has a step to run.
+// Finds the highest tie that has a step to run. One that waits can go on once the other has split.
 fn next_tie(places: [Place]) -> (Size, Position)? {
   for index, tie in places {
     if tie.status is :due(position) { return (index, position) }
+    if tie.status is :waiting(position, awaited) and places.all(other => other.teams != awaited) {
+      return (index, position)
+    }
   }
 
   none

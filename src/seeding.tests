@@ -1,4 +1,4 @@
-import ./samples { order, three_way_tie }
+import ./samples { interlocked_ties, order, three_way_tie }
 
 const among = "record among tied teams"
 const one_step = "for any tie:\n1. {among}"
@@ -48,4 +48,58 @@ test "a step can ask for a full or an even schedule" {
   expect order("{one_step}, if all have met", without_a_and_c) == "D ABC E"
   expect order("{one_step}, if all have met", three_way_tie) == "D C AB E"
   expect order("{one_step}, if all have met equally often", three_way_tie) == "D ABC E"
+}
+
+const each_higher = "record against each higher finisher"
+const each_other = "record against each other team"
+
+fn steps(tests: [Str]) -> Text {
+  var text = "for any tie:"
+  for index, wording in tests { text.add("\n{index + 1}. {wording}") }
+  text
+}
+
+test "a walk stops at the highest opponent that separates, and a combined record doesn't" {
+  // C and D are 2-2. C beat A and lost twice to B, and D lost to A and beat B twice.
+  games = "CA BC BC CE AD DB DB ED AE AE AE BE"
+  expect order(steps([each_higher]), games) == "A B C D E"
+  expect order(steps(["record against all higher finishers"]), games) == "A B D C E"
+}
+
+test "a walk passes an opponent that one of the teams hasn't played" {
+  expect order(steps([each_higher]), "AC CB BD DE BE") == "A B C D E"
+}
+
+test "a tie for first has no higher finishers, but it has other teams" {
+  games = "AC CB DA BD AE BE ED"
+  expect order(steps([each_higher, "record against all higher finishers"]), games) == "AB C D E"
+  expect order(steps([each_other]), games) == "A B C D E"
+}
+
+test "a team that has left a tie upward is a higher finisher for the rest" {
+  // C is 4-2 against the other two, of whom A took two games from C and B took none.
+  games = "CA AC AC CB CB CB BA BA CD DC DC DC AD BD DE DE"
+  expect order(steps([among]), games) == "D C AB E"
+  expect order(steps([among, each_higher]), games) == "D C A B E"
+}
+
+test "ties that need each other's order both stay open, and try no later step" {
+  expect order(steps([each_other]), interlocked_ties) == "AB CD E"
+  expect order(steps([each_other, among]), "{interlocked_ties} CD DE EC") == "AB CD E"
+}
+
+test "a tie waits for a lower one to be broken, and then goes on" {
+  expect order(steps([among, each_other]), "{interlocked_ties} CD DE EC") == "A B C D E"
+  expect order(steps([among, each_other]), "{interlocked_ties} DC CE ED") == "B A D C E"
+}
+
+test "an open tie holds up another only if its order matters" {
+  expect order(steps([each_higher]), interlocked_ties) == "AB CD E"
+  expect order(steps([each_higher]), "CA CB AD BD AE BE EC EC DE DE") == "AB C D E"
+}
+
+test "opponents that are taken together stay so after their own tie is broken" {
+  games = "{interlocked_ties} AB BE EA"
+  expect order(steps([among, each_higher]), games) == "A B D C E"
+  expect order(steps([among, "{each_higher}, taking ties together"]), games) == "A B CD E"
 }

@@ -1,4 +1,5 @@
 // The language's tests, each of which compares the teams of one tie.
+import ./fraction { Fraction }
 import ./groups { Group, Team, split }
 import ./place { Evidence, Finding, Place, Records, Verdict }
 import ./procedure { Meetings, Reach, Test, TiedOpponents }
@@ -8,11 +9,15 @@ fn records_against(season: Season, teams: [Team], opponents: [Team]) -> Records 
   Map.of(teams, team => (team, season.record_against(team, opponents)))
 }
 
+fn by_score(teams: [Team], score: pure fn(Team) -> Fraction) -> Verdict {
+  parts = split(teams, score)
+  if parts.size > 1 { :separated(parts) } else { :level }
+}
+
 // A team with no games has no percentage to compare, so then nobody is separated.
 fn by_records(teams: [Team], records: Records) -> Verdict {
   if teams.any(team => records[team].is_empty()) { return :level }
-  parts = split(teams, team => records[team].percentage())
-  if parts.size > 1 { :separated(parts) } else { :level }
+  by_score(teams, team => records[team].percentage())
 }
 
 // Returns what's wrong with the tied teams' schedule, if it isn't as the step asks.
@@ -102,6 +107,19 @@ fn walk(
   Finding { evidence, verdict: :level }
 }
 
+// A missing rank stops the tie. If the step were skipped, a later one might pick the wrong winner.
+fn by_ranking(season: Season, teams: [Team], name: Str) -> Finding {
+  order: [Team] = season.ranking(name)?.teams else []
+  missing = teams.filter(team => not order.has(team))
+  if not missing.is_empty() {
+    return Finding { evidence: [], verdict: :needs_ranking(name, missing) }
+  }
+
+  ranks = Map.of(teams, team => (team, 1 + (order.find(team) else panic("no team is missing"))))
+  verdict = by_score(teams, team => Fraction { numerator: 1, denominator: ranks[team] })
+  Finding { evidence: [:ranked(ranks)], verdict }
+}
+
 // Runs a test on the tie at `index`.
 pub fn run(test: Test, season: Season, places: [Place], index: Size) -> Finding {
   teams = places[index].teams
@@ -109,5 +127,6 @@ pub fn run(test: Test, season: Season, places: [Place], index: Size) -> Finding 
     :among_tied(meetings) => among_tied(season, teams, meetings)
     :higher_combined => against_together(season, teams, teams_of(places[..index]))
     :walk(reach, tied) => walk(season, places, index, reach, tied)
+    :ranking(name) => by_ranking(season, teams, name)
   }
 }

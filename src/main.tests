@@ -122,6 +122,25 @@ test "a step that had to wait is told once, as it finally ran" with scenarios {
   })
 }
 
+const two_rankings = "for any tie:\n1. ranking NET\n2. ranking Draw"
+
+test "a ranking breaks a tie" with scenarios {
+  with_files(two_rankings, results("AB BC CA DE") + "ranking net: C, D, A, B", () => {
+    run = run_command("p r")
+    expect run.exit_code == 0
+    expect run.stdout.contains("A is No. 3, B is No. 4, C is No. 1.\n")
+    expect run.stdout.contains("C takes seed 2; A takes seed 3; B takes seed 4.\n")
+  })
+}
+
+test "a ranking that's missing or incomplete isn't skipped" with scenarios {
+  season = results("AB BC CA") + "ranking Draw: A, B, C\n"
+  expect_open_tie(two_rankings, season, [`no "ranking NET:" line with A, B and C.`])
+  expect_open_tie(two_rankings, "{season}ranking NET: C, A", [
+    "line with B.\n  UNBROKEN TIE: it waits for that ranking.",
+  ])
+}
+
 fn refused(message: Str) -> CommandResult {
   CommandResult { exit_code: 2, stderr: "tiebreak: {message}\n" }
 }

@@ -11,13 +11,15 @@ pub type Evidence =
   | never_met(Team, Team)
   | met_unequally
   | against(Group, Records)
+  | ranked(Map<Team, Int>)
   | no_opponents
   | any_order(Group)  // These opponents are tied, but each order of them gives the same verdict.
 
 pub type Verdict =
   | level
   | separated(List<Group>)
-  | needs_order(Group)  // The answer depends on how this other tie is broken.
+  | needs_order(Group)          // The answer depends on how this other tie is broken.
+  | needs_ranking(Text, Group)  // The results don't say where these teams are in this ranking.
 
 pub data Finding { evidence: List<Evidence>, verdict: Verdict }
 
@@ -30,7 +32,13 @@ pub data Turn {
   action: Action? = none,  // What this place was told to do, if the step left it in a smaller tie.
 }
 
-pub type Status = seeded | due(Position) | waiting(Position, Group) | no_section | out_of_steps
+pub type Status =
+  | seeded
+  | due(Position)
+  | waiting(Position, Group)
+  | unranked
+  | no_section
+  | out_of_steps
 
 // One team with its seed, or several that share a run of seeds.
 pub data Place {

@@ -39,7 +39,7 @@ pub type Reach = higher_finishers | other_teams
 // opponent for each conference percentage, however that tie is broken.
 pub type TiedOpponents = in_seed_order | together
 
-pub type Test = among_tied(Meetings) | higher_combined | walk(Reach, TiedOpponents)
+pub type Test = among_tied(Meetings) | higher_combined | walk(Reach, TiedOpponents) | ranking(Text)
 
 // What a group that's still tied does after a step has separated it from other teams.
 pub table Action | wording: Str {

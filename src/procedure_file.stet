@@ -21,8 +21,13 @@ fn parse_test(line: Line, wording: Str) -> Test {
     if wording.equals_no_case_ascii(known) { return test }
   }
 
+  if wording.cut(' ') is (word, some(name)) and word.equals_no_case_ascii("ranking") {
+    if name.has(':') { fail line.mistake("a ranking's name can't have a colon") }
+    return :ranking(name)
+  }
+
   choices = tests.map(((known, _)) => "\n  {known}").join("")
-  fail line.mistake("\"{wording}\" isn't a test. The tests are:{choices}")
+  fail line.mistake("\"{wording}\" isn't a test. The tests are:{choices}\n  ranking NAME")
 }
 
 // Reads "2 teams" or "3 or more teams".

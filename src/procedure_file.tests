@@ -39,6 +39,7 @@ fn refusal(rest: Str) -> Text {
 }
 
 test "a wrong step is refused" {
+  expect refusal("2. ranking NET: Ash") == "3: a ranking's name can't have a colon"
   expect refusal("3. record among tied teams").starts_with(`3: expected a line that begins with "2`)
   expect refusal("2. height").starts_with("3: \"height\" isn't a test. The tests are:\n  record")
 }

@@ -22,6 +22,8 @@ fn evidence_text(season: Season, evidence: Evidence) -> Text {
     :met_unequally => "It doesn't apply: some of these teams have met more often than others."
     :against(opponents, records) =>
       "Against {names(season, opponents)}: {records_text(season, records)}"
+    :ranked(ranks) =>
+      ranks.map((team, rank) => "{season.names[team]} is No. {rank}").join(", ") + "."
     :no_opponents => "There are no such teams."
     :any_order(opponents) => "The answer is the same in any order of {names(season, opponents)}."
   }
@@ -42,6 +44,8 @@ fn verdict_text(season: Season, turn: Turn) -> Text {
   match turn.finding.verdict {
     :level => "Nobody separates."
     :separated(parts) => separation_text(season, parts, turn.first_seed)
+    :needs_ranking(name, teams) =>
+      "The results have no \"ranking {name}:\" line with {names(season, teams)}."
     :needs_order(awaited) => "The answer depends on the order of {names(season, awaited)}."
   }
 }
@@ -86,6 +90,7 @@ fn why_open(season: Season, places: [Place], index: Size) -> Text? {
     :seeded => none
     :no_section => "UNBROKEN TIE: the procedure has no section for {own.teams.size} teams."
     :out_of_steps => "UNBROKEN TIE: the procedure has no more steps."
+    :unranked => "UNBROKEN TIE: it waits for that ranking."
     :waiting(_, awaited) => why_waiting(season, places, index, awaited)
     :due(_) => panic("a seeding isn't finished while a step is due")
   }

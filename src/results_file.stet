@@ -1,7 +1,7 @@
 // Reads a results file. README.md describes the format.
 import unicode
 import ./groups { Team }
-import ./season { Fixture, Game, Season }
+import ./season { Fixture, Game, Ranking, Season }
 import ./source { Line, Mistake }
 
 const teams_prefix = "teams:"
@@ -67,8 +67,24 @@ fn scored_game(roster: Roster, line: Line, left: Str, right: Str) -> Game {
   }
 }
 
+fn parse_ranking(roster: Roster, line: Line, name: Str, listed: Str) -> Ranking {
+  var teams = List<Team>()
+  for written in listed.split(',') {
+    team = roster.find(line, written)
+    if teams.has(team) { fail line.mistake("\"{written.trim()}\" is listed twice") }
+    teams.push(team)
+  }
+
+  Ranking { name, teams }
+}
+
 fn add_line(edit season: Season, roster: Roster, line: Line) {
-  if line.text.cut_text(" beat ") is (left, some(right)) {
+  if line.text.cut(':') is (label, some(listed)) {
+    name = label.trim().strip_prefix("ranking ")
+      else fail line.mistake(`a line with a colon has to begin with "teams:" or "ranking NAME:"`)
+    if season.ranking(name) is not none { fail line.mistake("the ranking {name} is given twice") }
+    season.rankings.push(parse_ranking(roster, line, name, listed))
+  } else if line.text.cut_text(" beat ") is (left, some(right)) {
     (winner, loser) = roster.opponents(line, left, right)
     season.played.push(Game { winner, loser })
   } else if line.text.cut_text(" vs ") is (left, some(right)) {

@@ -37,3 +37,16 @@ test "a wrong list of teams is refused" {
   expect refusal("teams: {each("Us vs Them", "beat", "a:b")}").starts_with("a team's name can't")
   expect parse("# nothing") fails Mistake { line_number: none, .. }
 }
+
+test "a ranking keeps its own order, and is found in any case" {
+  season = parse("teams: Ash, Elm, Oak\nranking Coin toss: oak, Ash")
+  expect season.ranking("coin TOSS")?.teams == [2, 0]
+  expect season.ranking("NET") is none
+}
+
+test "a wrong ranking is refused" {
+  expect refusal("ranking NET: Ash, Oak") == `"Oak" isn't on a "teams:" line`
+  expect refusal("ranking NET: Ash, Elm, Ash") == `"Ash" is listed twice`
+  expect refusal("ranking NET: Ash\nranking net: Elm") == "the ranking net is given twice"
+  expect refusal("ranking : Ash").starts_with("a line with a colon")
+}

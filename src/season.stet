@@ -1,4 +1,5 @@
 // A conference's teams and games, and the records that follow from them.
+import unicode
 import ./fraction { Fraction }
 import ./groups { Group, Team }
 
@@ -7,7 +8,15 @@ pub data Game { winner: Team, loser: Team }
 // A game that's still to be played.
 pub data Fixture { first: Team, second: Team }
 
-pub data Season { names: List<Text>, played: List<Game> = [], remaining: List<Fixture> = [] }
+// An order that comes from outside, such as a rating or a draw. The best team is first.
+pub data Ranking { name: Text, teams: List<Team> }
+
+pub data Season {
+  names: List<Text>,
+  played: List<Game> = [],
+  remaining: List<Fixture> = [],
+  rankings: List<Ranking> = [],
+}
 
 pub data Record { wins: Size, losses: Size }
 
@@ -26,6 +35,10 @@ pub Record is Shown {
 }
 
 pub fn Season.teams(self) -> Group { List.filled_by(@names.size, team => Team(team)) }
+
+pub fn Season.ranking(self, name: Str) -> read Ranking? {
+  @rankings.first_where(ranking => unicode.name_key(ranking.name) == unicode.name_key(name))
+}
 
 pub fn Season.conference_record(self, team: Team) -> Record {
   Record {

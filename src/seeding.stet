@@ -70,6 +70,7 @@ fn take_step(
     :separated(parts) => return parts.map(teams => smaller_place(procedure, tie, turn, teams))
     :level => :due(position.next())
     :needs_order(awaited) => :waiting(position, awaited)
+    :needs_ranking(_, _) => :unranked
   }
 
   [Place { ..tie, trail: tie.trail + [turn], status }]

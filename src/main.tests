@@ -84,6 +84,10 @@ test "an unbroken tie shares its seeds, and says why" with scenarios {
   expect_open_tie(restarting, results("AC BC"), ["B no games, so they can't be compared."])
 }
 
+test "a circle of wins is pointed out" with scenarios {
+  expect_open_tie(restarting, results("AC CB BA"), ["are circular: A over C over B over A.\n"])
+}
+
 test "a circular test names the ties in its circle" with scenarios {
   expect_open_tie("for any tie:\n1. record against each other team", results(interlocked_ties), [
     " 1-2  A        2-1  CIRCULAR TEST\n",

@@ -40,9 +40,19 @@ fn separation_text(season: Season, parts: [Group], first: Int) -> Text {
   "{clauses.join("; ")}."
 }
 
+fn level_text(season: Season, turn: Turn) -> Text {
+  if turn.finding.evidence is [:among_tied(_)]
+      and season.circle_of_wins(turn.teams) is some(circle) {
+    chain = (circle + circle[..1]).map(team => season.names[team]).join(" over ")
+    return "Nobody separates. The results are circular: {chain}."
+  }
+
+  "Nobody separates."
+}
+
 fn verdict_text(season: Season, turn: Turn) -> Text {
   match turn.finding.verdict {
-    :level => "Nobody separates."
+    :level => level_text(season, turn)
     :separated(parts) => separation_text(season, parts, turn.first_seed)
     :needs_ranking(name, teams) =>
       "The results have no \"ranking {name}:\" line with {names(season, teams)}."

@@ -1,4 +1,5 @@
 // A conference's teams and games, and the records that follow from them.
+import graph
 import unicode
 import ./fraction { Fraction }
 import ./groups { Group, Team }
@@ -52,4 +53,18 @@ pub fn Season.record_against(self, team: Team, opponents: [Team]) -> Record {
     wins: @played.count(game => game.winner == team and opponents.has(game.loser)),
     losses: @played.count(game => game.loser == team and opponents.has(game.winner)),
   }
+}
+
+// Returns some of the teams, each of which won its series with the next, and the last with the
+// first.
+pub fn Season.circle_of_wins(self, teams: [Team]) -> List<Team>? {
+  var series_won = List<(Team, Team)>()
+  for team in teams {
+    for other in teams {
+      series = @record_against(team, [other])
+      if series.wins > series.losses { series_won.push((team, other)) }
+    }
+  }
+
+  if graph.dependency_order(teams, series_won) is :cycle(circle) { circle } else { none }
 }

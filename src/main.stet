@@ -1,6 +1,9 @@
-// tiebreak PROCEDURE RESULTS
+// tiebreak PROCEDURE RESULTS [--explain CODE] [--max-games N]
 import cli
 import io
+import ./combinations { Pick, played_out }
+import ./outlook
+import ./procedure { Procedure }
 import ./procedure_file
 import ./report { seeding_report }
 import ./results_file
@@ -12,13 +15,22 @@ const exit_open_tie: u8 = 1
 const exit_bad_input: u8 = 2
 const exit_lost_output: u8 = 3
 
+type GameCount = Int where it >= 0, "can't be negative"
+
 // Seeds a conference by its tiebreaking procedure, and explains every seed.
 data Options {
-  procedure: cli.File,  // the tiebreakers
-  results: cli.File,    // the teams and their games
+  procedure: cli.File,        // the tiebreakers
+  results: cli.File,          // the teams and their games
+  explain: Text?,             // explain one combination of winners, such as ABA
+  max_games: GameCount = 10,  // list the combinations if at most N games are left
 }
 
-Options is cli.Cli { procedure as "PROCEDURE", results as "RESULTS" }
+Options is cli.Cli {
+  procedure as "PROCEDURE",
+  results as "RESULTS",
+  explain as "--explain CODE",
+  max_games as "--max-games N"
+}
 
 type BadInput { message: Text }
 
@@ -35,12 +47,49 @@ fn title(season: Season) -> Text {
   "Seeding so far, with {season.remaining.size.with_noun("game")} left"
 }
 
+fn read_picks(season: Season, code: Str) -> List<Pick> {
+  count = season.remaining.size
+  if count == 0 {
+    fail BadInput { message: "--explain is for games that are left, and none are" }
+  }
+
+  if combinations.parse_code(code) is some(picks) and picks.size == count { return picks }
+  fail BadInput {
+    message: "--explain needs {count.with_noun("letter")}: A or B for each game left",
+  }
+}
+
+// Returns the exit code.
+fn print_seeding(heading: Str, procedure: Procedure, season: Season) -> u8 {
+  places = seeding.seed(procedure, season)
+  io.with_stdout(add => add("{heading}\n\n{seeding_report(procedure, season, places)}"))
+  if places.any(place => place.is_tie()) { exit_open_tie } else { 0 }
+}
+
+fn print_outlook(procedure: Procedure, season: Season, max_games: Int) {
+  count = season.remaining.size
+  io.with_stdout(add => {
+    add("\n")
+    if count <= max_games {
+      outlook.write(procedure, season, add)
+    } else {
+      add("The combinations of winners aren't listed. To list them, pass --max-games {count}.\n")
+    }
+  })
+}
+
 fn run(options: Options) -> u8 {
   procedure = load(options.procedure, procedure_file.parse)
   season = load(options.results, results_file.parse)
-  places = seeding.seed(procedure, season)
-  io.with_stdout(add => add("{title(season)}\n\n{seeding_report(procedure, season, places)}"))
-  if places.any(place => place.is_tie()) { exit_open_tie } else { 0 }
+  if options.explain is some(code) {
+    picks = read_picks(season, code)
+    heading = "Seeding for {outlook.picks_text(season, picks)}"
+    return print_seeding(heading, procedure, played_out(season, picks))
+  }
+
+  exit_code = print_seeding(title(season), procedure, season)
+  if not season.remaining.is_empty() { print_outlook(procedure, season, options.max_games) }
+  exit_code
 }
 
 fn main() -> u8 {

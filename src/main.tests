@@ -1,5 +1,5 @@
 // These tests run the real main on a simulated machine.
-import server/scenarios { CommandResult, run_command, start_command }
+import server/scenarios { CommandResult, run_command, start_command, write_file }
 import ./samples { interlocked_ties, results, three_way_tie }
 
 const restarting = """
@@ -155,6 +155,69 @@ test "bad input is refused, with its file and line" with scenarios {
     expect run_command("p x") == refused("x: no such file or folder")
     expect run_command("r p").stderr.starts_with("tiebreak: r:1: expected a heading")
     expect run_command("p").exit_code == 2
+  })
+}
+
+const two_games_left = "AB B?C C?A"
+
+test "each combination of winners is listed with its seeding" with scenarios {
+  listing = """
+
+    Games left
+
+    Game  A         B
+       1  B over C  C over B
+       2  C over A  A over C
+
+    Seeding for each combination of winners
+
+    AA: B over C, C over A
+      1-3 A = B = C (unbroken tie)
+
+    AB: B over C, A over C
+      1 A, 2 B, 3 C
+
+    BA: C over B, C over A
+      1 C, 2 A, 3 B
+
+    BB: C over B, A over C
+      1 A, 2 C, 3 B
+
+    Possible seeds (and in how many combinations)
+
+    A  1 (2), tied 1-3 (1), 2 (1)
+    C  1 (1), tied 1-3 (1), 2 (1), 3 (1)
+    B  tied 1-3 (1), 2 (1), 3 (2)
+
+    """
+
+  with_files(restarting, results(two_games_left), () => {
+    run = run_command("p r --max-games 2")
+    expect run.stdout.starts_with("Seeding so far, with 2 games left\n")
+    expect run.stdout.ends_with(listing)
+    expect run_command("p r") == run
+    expect run_command("p r --max-games 1").stdout.ends_with("pass --max-games 2.\n")
+  })
+}
+
+test "the list marks a circular test" with scenarios {
+  procedure = "for any tie:\n1. record against each other team"
+  with_files(procedure, results("AC CB BD DA AE B?E"), () => {
+    expect run_command("p r").stdout
+      .contains("  1-2 A = B (circular test), 3-4 C = D (circular test), 5 E\n")
+  })
+}
+
+test "a combination is explained as if its games had been played" with scenarios {
+  with_files(restarting, results(two_games_left), () => {
+    write_file("played", results("AB CB CA"))
+    played = run_command("p played").stdout
+    stdout = played.replace("Final seeding", "Seeding for BA: C over B, C over A")
+    expect run_command("p r --explain ba") == CommandResult { stdout }
+    expect run_command("p r --explain {each("A", "AAA", "AX")}")
+      == refused("--explain needs 2 letters: A or B for each game left")
+    expect run_command("p played --explain A")
+      == refused("--explain is for games that are left, and none are")
   })
 }
 

@@ -1,0 +1,74 @@
+// The report on the remaining games: the seeding for each combination of winners.
+import unicode
+import ./combinations { Pick, played_out }
+import ./place { Place, first_seed, waiting_circle }
+import ./procedure { Procedure }
+import ./season { Game, Season }
+import ./seeding
+import ./wording { seed_range }
+
+fn game_text(season: Season, game: Game) -> Text {
+  "{season.names[game.winner]} over {season.names[game.loser]}"
+}
+
+pub fn picks_text(season: Season, picks: [Pick]) -> Text {
+  games =
+    played_out(season, picks).played.last_items(picks.size).map(game => game_text(season, game))
+  "{combinations.code(picks)}: {games.join(", ")}"
+}
+
+fn fixture_table(season: Season) -> Text {
+  var rows: List<List<Text>> = [["Game", Pick.first.letter, Pick.second.letter]]
+  for index, fixture in season.remaining {
+    rows.push(["{index + 1}"] + Pick.all.map(pick => game_text(season, pick.game(fixture))))
+  }
+
+  unicode.format_table(rows, [:right])
+}
+
+fn place_text(season: Season, places: [Place], index: Size) -> Text {
+  own = places[index]
+  range = seed_range(first_seed(places, index), own.teams.size)
+  text = "{range} {own.teams.map(team => season.names[team]).join(" = ")}"
+  if not own.is_tie() { return text }
+  if waiting_circle(places, index) is none {
+    "{text} (unbroken tie)"
+  } else {
+    "{text} (circular test)"
+  }
+}
+
+// How many combinations give a team each place, by the place's first seed and its size.
+type Tally = Map<(Int, Int), Int>
+
+fn tally_table(season: Season, tallies: [Tally]) -> Text {
+  var rows = List<List<Text>>()
+  for team in season.teams().sorted_by(team => tallies[team].keys().sorted()) {
+    counts = tallies[team].keys().sorted().map(((first, size)) => {
+      "{if size > 1 { "tied " } else { "" }}{seed_range(first, size)} ({tallies[team][(first, size)]})"
+    })
+
+    rows.push([season.names[team], counts.join(", ")])
+  }
+
+  unicode.format_table(rows, [])
+}
+
+// Passes the report on a combination at a time, since its length doubles with each game.
+pub fn write<E>(procedure: Procedure, season: Season, add: fn([u8]) fails E) {
+  add("Games left\n\n{fixture_table(season)}\nSeeding for each combination of winners\n")
+  var tallies = List.filled(season.names.size, Tally())
+  combinations.for_each(season.remaining.size, picks => {
+    places = seeding.seed(procedure, played_out(season, picks))
+    order = List.filled_by(places.size, index => place_text(season, places, index))
+    add("\n{picks_text(season, picks)}\n  {order.join(", ")}\n")
+
+    for index, own in places {
+      for team in own.teams {
+        tallies[team].increment((first_seed(places, index), own.teams.size))
+      }
+    }
+  })
+
+  add("\nPossible seeds (and in how many combinations)\n\n{tally_table(season, tallies)}")
+}

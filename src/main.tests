@@ -221,6 +221,27 @@ test "a combination is explained as if its games had been played" with scenarios
   })
 }
 
+// Replaces one byte of the text, or cuts the text short there.
+fn damaged(text: Str, position: u16, new_byte: u8?) -> Text {
+  var bytes = copy text.bytes
+  index = Int(position) % bytes.size
+  if new_byte is some(byte) { bytes[index] = byte } else { bytes.truncate(index) }
+  bytes.utf8_lossy()
+}
+
+test "a damaged file is refused or seeded, and never crashes" (
+  in_procedure: Bool,
+  position: u16,
+  new_byte: u8?,
+) {
+  var rules: Text = restarting, games = "{results(three_way_tie)}A 7, E 3\nranking R: A, B\nA vs B"
+  edit target = if in_procedure { rules } else { games }
+  target = damaged(target, position, new_byte)
+  procedure = procedure_file.parse(rules) catch _ { return }
+  season = results_file.parse(games) catch _ { return }
+  expect seeding_report(procedure, season, seeding.seed(procedure, season)).starts_with("Seed")
+}
+
 test "a reader that goes away ends the tool with 141" with scenarios {
   with_files(restarting, results("AB"), () => {
     process = start_command("p r")

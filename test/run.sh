@@ -32,3 +32,24 @@ expect_text err 'no such file or folder'
 
 expect_exit 0 "$PROGRAM" --help
 expect_text out usage
+
+examples=$(dirname "$0")/../examples
+expect_exit 0 "$PROGRAM" "$examples/procedure.txt" "$examples/results.txt"
+expect_text out 'Elm Tech and Juniper start over.'
+expect_exit 1 "$PROGRAM" "$examples/procedure.txt" "$examples/results.txt" --explain BAA
+expect_text out 'CIRCULAR TEST: the order of Cedar and Elm Tech needs that of Alder and Juniper'
+
+# A large conference: 20 teams who win every home game, with a full round of 10 games left.
+for home in $(seq 20); do
+  echo "teams: T$home"
+  for away in $(seq 20); do
+    if [ "$away" = $((home + 10)) ]; then
+      echo "T$home vs T$away"
+    elif [ "$away" != "$home" ]; then
+      echo "T$home beat T$away"
+    fi
+  done
+done > large
+echo "ranking Draw: $(seq -s , -f T%g 20)" >> large
+expect_exit 0 "$PROGRAM" "$examples/procedure.txt" large
+[ "$(grep -E '^[AB]{10}: ' out | sort -u | wc -l)" -eq 1024 ]

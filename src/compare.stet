@@ -1,6 +1,6 @@
 // The language's tests, each of which compares the teams of one tie.
 import ./fraction { Fraction }
-import ./groups { Group, Team, split }
+import ./groups { Group, Scores, Team, split }
 import ./place { Evidence, Finding, Place, Records, Verdict }
 import ./procedure { Meetings, Reach, Test, TiedOpponents }
 import ./season { Season }
@@ -9,15 +9,15 @@ fn records_against(season: Season, teams: [Team], opponents: [Team]) -> Records 
   Map.of(teams, team => (team, season.record_against(team, opponents)))
 }
 
-fn by_score(teams: [Team], score: pure fn(Team) -> Fraction) -> Verdict {
-  parts = split(teams, score)
+fn by_score(teams: [Team], scores: Scores) -> Verdict {
+  parts = split(teams, scores)
   if parts.size > 1 { :separated(parts) } else { :level }
 }
 
 // A team with no games has no percentage to compare, so then nobody is separated.
 fn by_records(teams: [Team], records: Records) -> Verdict {
   if teams.any(team => records[team].is_empty()) { return :level }
-  by_score(teams, team => records[team].percentage())
+  by_score(teams, Map.of(teams, team => (team, records[team].percentage())))
 }
 
 // Returns what's wrong with the tied teams' schedule, if it isn't as the step asks.
@@ -116,8 +116,8 @@ fn by_ranking(season: Season, teams: [Team], name: Str) -> Finding {
   }
 
   ranks = Map.of(teams, team => (team, 1 + (order.find(team) else panic("no team is missing"))))
-  verdict = by_score(teams, team => Fraction { numerator: 1, denominator: ranks[team] })
-  Finding { evidence: [:ranked(ranks)], verdict }
+  scores = Map.of(teams, team => (team, Fraction { numerator: 1, denominator: ranks[team] }))
+  Finding { evidence: [:ranked(ranks)], verdict: by_score(teams, scores) }
 }
 
 // Runs a test on the tie at `index`.

@@ -1,6 +1,12 @@
 fn split_scores(scores: [(Size, Int)]) -> List<Group> {
   teams: Group = List.filled_by(scores.size, team => Team(team))
-  split(teams, team => Fraction { numerator: scores[team].0, denominator: scores[team].1 })
+  split(
+    teams,
+    Map.of(
+      teams,
+      team => (team, Fraction { numerator: scores[team].0, denominator: scores[team].1 }),
+    ),
+  )
 }
 
 expect split_scores([]).is_empty()

@@ -13,8 +13,8 @@ fn starting_status(procedure: Procedure, size: Int) -> Status {
 
 fn by_conference_record(procedure: Procedure, season: Season) -> List<Place> {
   teams = season.teams()
-  percentages = teams.map(team => season.conference_record(team).percentage())
-  tiers = split(teams, team => percentages[team])
+  percentages = Map.of(teams, team => (team, season.conference_record(team).percentage()))
+  tiers = split(teams, percentages)
   List.filled_by(tiers.size, tier => {
     Place {
       teams: tiers[tier],

@@ -1,23 +1,72 @@
 // The language's tests, each of which compares the teams of one tie.
 import ./fraction { Fraction }
-import ./groups { Group, Scores, Team, split }
+import ./groups { Group, Scores, Team, appearances, outscores, split }
 import ./place { Evidence, Finding, Place, Records, Verdict }
 import ./procedure { Meetings, Reach, Test, TiedOpponents }
-import ./season { Season }
+import ./season { Season, is_better }
+
+// A separation shares out just these teams.
+pub spec fn keeps_teams(verdict: Verdict, teams: [Team]) -> Bool {
+  :separated(parts) = verdict else return true
+  (every team: Team { appearances(parts, team) == teams.count_of(team) }) and every group in parts {
+    every team in group { teams.has(team) }
+  }
+}
+
+// A separation puts one team in a higher group than another just when its record is better.
+pub spec fn follows_records(verdict: Verdict, season: Season, opponents: [Team]) -> Bool {
+  :separated(parts) = verdict else return true
+  every at, group in parts {
+    every other_at, other_group in parts {
+      every one in group {
+        every other in other_group {
+          (at < other_at) == is_better(
+            season.record_against(one, opponents),
+            season.record_against(other, opponents),
+          )
+        }
+      }
+    }
+  }
+}
 
 fn records_against(season: Season, teams: [Team], opponents: [Team]) -> Records {
+  claim every team in teams { result.get(team) == season.record_against(team, opponents) }
+
   Map.of(teams, team => (team, season.record_against(team, opponents)))
 }
 
 fn by_score(teams: [Team], scores: Scores) -> Verdict {
+  claim keeps_teams(result, teams)
+  claim if result is :separated(parts) {
+    every at, group in parts {
+      every other_at, other_group in parts {
+        every one in group {
+          every other in other_group { (at < other_at) == outscores(scores, one, other) }
+        }
+      }
+    }
+  }
+
   parts = split(teams, scores)
   if parts.size > 1 { :separated(parts) } else { :level }
+}
+
+fn percentages(teams: [Team], records: Records) -> Scores {
+  require every team in teams { records.has(team) }
+  claim every one in teams {
+    every other in teams {
+      outscores(result, one, other) == is_better(records[one], records[other])
+    }
+  }
+
+  Map.of(teams, team => (team, records[team].percentage()))
 }
 
 // A team with no games has no percentage to compare, so then nobody is separated.
 fn by_records(teams: [Team], records: Records) -> Verdict {
   if teams.any(team => records[team].is_empty()) { return :level }
-  by_score(teams, Map.of(teams, team => (team, records[team].percentage())))
+  by_score(teams, percentages(teams, records))
 }
 
 // Returns what's wrong with the tied teams' schedule, if it isn't as the step asks.
@@ -37,6 +86,9 @@ fn schedule_fault(season: Season, teams: [Team], meetings: Meetings) -> Evidence
 }
 
 fn among_tied(season: Season, teams: [Team], meetings: Meetings) -> Finding {
+  claim keeps_teams(result.verdict, teams)
+  claim follows_records(result.verdict, season, teams)
+
   if schedule_fault(season, teams, meetings) is some(fault) {
     return Finding { evidence: [fault], verdict: :level }
   }
@@ -46,6 +98,8 @@ fn among_tied(season: Season, teams: [Team], meetings: Meetings) -> Finding {
 }
 
 fn against_together(season: Season, teams: [Team], opponents: Group) -> Finding {
+  claim keeps_teams(result.verdict, teams)
+
   if opponents.is_empty() {
     return Finding { evidence: [:no_opponents], verdict: :level }
   }
@@ -57,6 +111,8 @@ fn against_together(season: Season, teams: [Team], opponents: Group) -> Finding 
 // The opponents share a place, so any of them may turn out to come first. There's a verdict only
 // if all those that would separate the teams would do it in the same way.
 fn against_in_any_order(season: Season, teams: [Team], opponents: Group) -> Finding {
+  claim keeps_teams(result.verdict, teams)
+
   findings = opponents.map(opponent => against_together(season, teams, [opponent]))
   var evidence = findings.flat_map(finding => finding.evidence)
   decisive = findings.filter(finding => finding.verdict is not :level)
@@ -86,6 +142,8 @@ fn walk(
   reach: Reach,
   tied: TiedOpponents,
 ) -> Finding {
+  claim keeps_teams(result.verdict, places[index].teams)
+
   teams = places[index].teams
   var stops = opponent_groups(places[..index], tied)
   if reach is :other_teams { stops.append(opponent_groups(places[index + 1..], tied)) }
@@ -109,6 +167,8 @@ fn walk(
 
 // A missing rank stops the tie. If the step were skipped, a later one might pick the wrong winner.
 fn by_ranking(season: Season, teams: [Team], name: Str) -> Finding {
+  claim keeps_teams(result.verdict, teams)
+
   order: [Team] = season.ranking(name)?.teams else []
   missing = teams.filter(team => not order.has(team))
   if not missing.is_empty() {
@@ -122,6 +182,9 @@ fn by_ranking(season: Season, teams: [Team], name: Str) -> Finding {
 
 // Runs a test on the tie at `index`.
 pub fn run(test: Test, season: Season, places: [Place], index: Size) -> Finding {
+  claim keeps_teams(result.verdict, places[index].teams)
+  claim if test is :among_tied(_) { follows_records(result.verdict, season, places[index].teams) }
+
   teams = places[index].teams
   match test {
     :among_tied(meetings) => among_tied(season, teams, meetings)

@@ -31,6 +31,11 @@ pub fn Record.percentage(self) -> Fraction {
   Fraction { numerator: @wins, denominator: if @is_empty() { 1 } else { @wins + @losses } }
 }
 
+// Compares wins / games by cross-multiplying, without the code's own `percentage`.
+pub spec fn is_better(one: Record, other: Record) -> Bool {
+  one.wins * max(other.wins + other.losses, 1) > other.wins * max(one.wins + one.losses, 1)
+}
+
 pub Record is Shown {
   fn text(self) -> Text { "{@wins}-{@losses}" }
 }
@@ -42,6 +47,9 @@ pub fn Season.ranking(self, name: Str) -> read Ranking? {
 }
 
 pub fn Season.conference_record(self, team: Team) -> Record {
+  claim result.wins == @played.map(game => game.winner).count_of(team)
+  claim result.losses == @played.map(game => game.loser).count_of(team)
+
   Record {
     wins: @played.count(game => game.winner == team),
     losses: @played.count(game => game.loser == team),
@@ -49,6 +57,11 @@ pub fn Season.conference_record(self, team: Team) -> Record {
 }
 
 pub fn Season.record_against(self, team: Team, opponents: [Team]) -> Record {
+  claim result.wins
+    == @played.filter(game => game.winner == team).count(game => opponents.has(game.loser))
+  claim result.losses
+    == @played.filter(game => game.loser == team).count(game => opponents.has(game.winner))
+
   Record {
     wins: @played.count(game => game.winner == team and opponents.has(game.loser)),
     losses: @played.count(game => game.loser == team and opponents.has(game.winner)),

@@ -1,10 +1,37 @@
 // Runs a procedure. The standings begin as one place for each conference percentage, and each step
 // either leaves a place whole or replaces it with smaller ones.
 import ./compare
-import ./groups { Group, split }
+import ./groups { Group, Team, split }
 import ./place { Place, Status, Turn, first_seed }
 import ./procedure { Position, Procedure }
-import ./season { Season }
+import ./season { Season, is_better }
+
+pub spec fn times_placed(places: [Place], team: Team) -> Int {
+  places.sum(own => own.teams.count_of(team))
+}
+
+pub spec fn has_each_team_once(places: [Place], season: Season) -> Bool {
+  every team: Team {
+    times_placed(places, team) == if team < season.names.size { 1 } else { 0 }
+  }
+}
+
+pub spec fn none_better(teams: [Team], others: [Team], season: Season) -> Bool {
+  every team in teams {
+    every other in others {
+      not is_better(season.conference_record(team), season.conference_record(other))
+    }
+  }
+}
+
+// No team is below, or tied with, one that has a worse conference percentage.
+pub spec fn respects_records(places: [Place], season: Season) -> Bool {
+  every lower in 0..places.size {
+    every higher in 0..lower + 1 {
+      none_better(places[lower].teams, places[higher].teams, season)
+    }
+  }
+}
 
 fn starting_status(procedure: Procedure, size: Int) -> Status {
   if size == 1 { return :seeded }
@@ -12,6 +39,9 @@ fn starting_status(procedure: Procedure, size: Int) -> Status {
 }
 
 fn by_conference_record(procedure: Procedure, season: Season) -> List<Place> {
+  claim has_each_team_once(result, season)
+  claim respects_records(result, season)
+
   teams = season.teams()
   percentages = Map.of(teams, team => (team, season.conference_record(team).percentage()))
   tiers = split(teams, percentages)
@@ -27,6 +57,8 @@ fn by_conference_record(procedure: Procedure, season: Season) -> List<Place> {
 
 // Makes the place for one of the groups that `turn` has split `tie` into.
 fn smaller_place(procedure: Procedure, tie: Place, turn: Turn, teams: Group) -> Place {
+  claim result.teams == teams
+
   if teams.size == 1 {
     return Place { ..tie, teams, trail: tie.trail + [turn], status: :seeded }
   }
@@ -56,6 +88,14 @@ fn take_step(
   index: Size,
   position: Position,
 ) -> List<Place> {
+  claim every team: Team {
+    times_placed(result, team) == places[index].teams.count_of(team)
+  }
+
+  claim every own in result {
+    every team in own.teams { places[index].teams.has(team) }
+  }
+
   tie = resumed(places[index])
   step = procedure.step(position) else return [Place { ..tie, status: :out_of_steps }]
   finding = compare.run(step.test, season, places, index)
@@ -90,8 +130,14 @@ fn next_tie(places: [Place]) -> (Size, Position)? {
 
 // Returns the places from the first seed to the last. A place with several teams is an open tie.
 pub fn seed(procedure: Procedure, season: Season) -> List<Place> {
+  claim has_each_team_once(result, season)
+  claim respects_records(result, season)
+
   var places = by_conference_record(procedure, season)
   while next_tie(places) is some((index, position)) {
+    invariant has_each_team_once(places, season)
+    invariant respects_records(places, season)
+
     replacements = take_step(procedure, season, places, index, position)
     places = places[..index] + replacements + places[index + 1..]
   }

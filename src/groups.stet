@@ -44,10 +44,7 @@ fn best_team(teams: [Team], scores: Scores) -> Team {
   claim every team in teams { not outscores(scores, team, result) }
 
   var best = teams[0]
-  for index, team in teams {
-    invariant teams.has(best)
-    invariant every earlier in teams[..index] { not outscores(scores, earlier, best) }
-
+  for team in teams {
     if outscores(scores, team, best) { best = team }
   }
 

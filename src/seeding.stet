@@ -1,7 +1,7 @@
 // Runs a procedure. The standings begin as one place for each conference percentage, and each step
 // either leaves a place whole or replaces it with smaller ones.
 import ./compare
-import ./groups { Group, Team, split }
+import ./groups { Group, Team, outscores, split }
 import ./place { Place, Status, Turn, first_seed }
 import ./procedure { Position, Procedure }
 import ./season { Season, is_better }
@@ -44,7 +44,20 @@ fn by_conference_record(procedure: Procedure, season: Season) -> List<Place> {
 
   teams = season.teams()
   percentages = Map.of(teams, team => (team, season.conference_record(team).percentage()))
+
+  // This step keeps arithmetic out of the rest of the proof, which makes it much quicker.
+  prove every one in teams {
+    every other in teams {
+      outscores(percentages, one, other)
+        == is_better(season.conference_record(one), season.conference_record(other))
+    }
+  }
+
   tiers = split(teams, percentages)
+  prove every lower in 0..tiers.size {
+    every higher in 0..lower + 1 { none_better(tiers[lower], tiers[higher], season) }
+  }
+
   List.filled_by(tiers.size, tier => {
     Place {
       teams: tiers[tier],
@@ -135,6 +148,7 @@ pub fn seed(procedure: Procedure, season: Season) -> List<Place> {
 
   var places = by_conference_record(procedure, season)
   while next_tie(places) is some((index, position)) {
+    // A step only shares out the teams of one place, within that place's own seeds.
     invariant has_each_team_once(places, season)
     invariant respects_records(places, season)
 

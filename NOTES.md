@@ -18,3 +18,18 @@
 5. Neither the order of the file nor a team's name ever decides a seed.
 6. An unbroken tie or a circular test is reported, and no winner is picked.
 7. Each combination of winners is listed once, with the seeding that those results would give.
+
+## Other rules
+- A team with no conference games has a percentage of 0, so it ties with winless teams.
+- Teams that are level are printed in alphabetical order, which decides nothing.
+- Team and ranking names match in any case, and so do a procedure's words. In the results file,
+  `teams:`, `ranking`, `beat` and `vs` are in lower case.
+- A team's name can't have a comma, a colon, a `#`, or the word `beat` or `vs`.
+- A game that's written twice counts twice. A score only says who won, and a level one is refused.
+- A ranking has to list every team of a tie. Otherwise the tie stops there, and tries no later step.
+- When ties are taken together, teams that have left the tie being broken count as one opponent
+  above it and one below it.
+- Sections that overlap, misnumbered steps and an instruction that an earlier one of the same step
+  or section covers are refused.
+- With games left, the first table is the seeding from the games played so far. An open tie in the
+  list of combinations doesn't change the exit code.

@@ -91,6 +91,6 @@ Proved, for every procedure and season on which the seeding finishes:
 
 Only tested:
 - The other tests, when a test is skipped, starting over, waiting, leaving ties open, and that a
-  seeding always finishes. These are compared with an independent model on 5,000 random conferences.
+  seeding always finishes. These are compared with an independent model on 10,000 random conferences.
 - That neither names nor the order of the results file decide a seed. Both are shuffled in those runs.
 - Reading the files, the printed reports, and listing each combination once with its seeding.

@@ -1,115 +1,32 @@
 // A slow model of the language, written from its description and sharing no code with the program.
 // It keeps a seed number for each team, works on the lowest tie first where the program takes the
-// highest, and settles a walk by trying every order that the other teams could still end in.
-import random
+// highest, and checks a walk by trying every order that the other teams could still end in.
+import ./worlds { Kind, World }
 
-pub table Kind     | wording: Str {
-  among            | "record among tied teams"
-  among_all_met    | "record among tied teams, if all have met"
-  among_evenly     | "record among tied teams, if all have met equally often"
-  all_higher       | "record against all higher finishers"
-  each_higher      | "record against each higher finisher"
-  each_higher_tier | "record against each higher finisher, taking ties together"
-  each_other       | "record against each other team"
-  each_other_tier  | "record against each other team, taking ties together"
-  draw             | "ranking Draw"
+fn wins(world: World, winners: [Int], losers: [Int]) -> Int {
+  world.games.count(((winner, loser)) => winners.has(winner) and losers.has(loser))
 }
 
-pub data Rule { kind: Kind, for_two: Text, for_more: Text }
-
-pub data World {
-  team_count: Size,
-  games: List<(Int, Int)>,  // Each is a winner and a loser.
-  draw: List<Int>,
-  sections: List<List<Rule>>,  // The first is for 2 teams, and the second for more.
-}
-
-fn numbers(count: Size) -> List<Int> { List.filled_by(count, number => Int(number)) }
-
-fn random_rule(edit rng: random.Rng) -> Rule {
-  actions: List<Text> = ["start over", "repeat this step", "go on"]
-  kind = Kind.all[rng.below(Kind.all.size)]
-  Rule { kind, for_two: actions[rng.below(3)], for_more: actions[rng.below(3)] }
-}
-
-// Most schedules are round robins, since those have the most ties.
-pub fn random_world(edit rng: random.Rng) -> World {
-  team_count = 1 + rng.below(7)
-  rounds = rng.below(3)
-  var games = List<(Int, Int)>()
-  for one in 0..team_count {
-    for other in 0..one {
-      meetings = if rounds == 0 { rng.below(3) } else { rounds }
-      for _ in 0..meetings {
-        games.push(if rng.below(2) == 0 { (one, other) } else { (other, one) })
-      }
-    }
-  }
-
-  var draw = numbers(team_count)
-  rng.shuffle(edit draw)
-  draw.truncate(team_count - rng.below(2))
-  var sections = List.filled(2, List<Rule>())
-  for edit rules in sections {
-    for _ in 0..=rng.below(4) { rules.push(random_rule(edit rng)) }
-  }
-
-  World { team_count, games, draw, sections }
-}
-
-pub fn World.procedure_text(self) -> Text {
-  var text = ""
-  for section, heading in ["for 2 teams:", "for 3 or more teams:"] {
-    text.add("{heading}\n")
-    for index, rule in @sections[section] {
-      text.add("{index + 1}. {rule.kind.wording}\n")
-      text.add("  when 2 teams remain, {rule.for_two}\n  when a team separates, {rule.for_more}\n")
-    }
-  }
-
-  text
-}
-
-// The lines are shuffled, including those that declare the teams.
-pub fn World.results_text(self, names: [Text], edit rng: random.Rng) -> Text {
-  var lines = names.map(name => "teams: {name}")
-  for (winner, loser) in @games { lines.push("{names[winner]} beat {names[loser]}") }
-  if not @draw.is_empty() {
-    lines.push("ranking Draw: {@draw.map(team => names[team]).join(", ")}")
-  }
-
-  rng.shuffle(edit lines)
-  lines.join("\n")
-}
-
-fn World.wins(self, winners: [Int], losers: [Int]) -> Int {
-  @games.count(((winner, loser)) => winners.has(winner) and losers.has(loser))
-}
-
-fn World.meetings(self, team: Int, others: [Int]) -> Int {
-  @wins([team], others) + @wins(others, [team])
-}
-
-// No team plays over 12 games, and every number up to 12 divides this one.
-const whole = 27720
-
-fn World.share(self, team: Int, others: [Int]) -> Int {
-  whole * @wins([team], others) / max(@meetings(team, others), 1)
+fn meetings(world: World, team: Int, others: [Int]) -> Int {
+  wins(world, [team], others) + wins(world, others, [team])
 }
 
 // For each tied team, how many of the others a test puts above it.
 type Drops = List<Int>
 
-fn drops_of(scores: [Int]) -> Drops { scores.map(own => Int(scores.count(other => other > own))) }
-
-fn World.against(self, tied: [Int], others: [Int]) -> Drops {
-  if tied.any(team => @meetings(team, others) == 0) { return List.filled(tied.size, 0) }
-  drops_of(tied.map(team => @share(team, others)))
+fn drops_by_share(world: World, tied: [Int], others: [Int]) -> Drops {
+  shares = tied.map(team => (wins(world, [team], others), max(meetings(world, team, others), 1)))
+  shares.map(own => Int(shares.count(other => other.0 * own.1 > own.0 * other.1)))
 }
 
-fn World.first_split(self, tied: [Int], stops: [List<Int>]) -> Drops {
+fn against(world: World, tied: [Int], others: [Int]) -> Drops {
+  if tied.any(team => meetings(world, team, others) == 0) { return List.filled(tied.size, 0) }
+  drops_by_share(world, tied, others)
+}
+
+fn first_split(world: World, tied: [Int], stops: [List<Int>]) -> Drops {
   for others in stops {
-    drops = @against(tied, others)
+    drops = against(world, tied, others)
     if drops.sum() > 0 { return drops }
   }
 
@@ -129,53 +46,75 @@ fn possible_orders(teams: [Int], seeds: [Int]) -> List<List<Int>> {
   orders
 }
 
-fn World.first_seeds(self) -> List<Int> {
-  teams = numbers(@team_count)
-  drops_of(teams.map(team => @share(team, teams))).map(drop => drop + 1)
+// The opponents that may turn out to be the first to separate the tied teams.
+fn deciders(world: World, tied: [Int], others: [Int], seeds: [Int]) -> List<Int> {
+  separating = others.filter(team => against(world, tied, [team]).sum() > 0)
+  separating.filter(team => separating.all(other => seeds[other] >= seeds[team]))
+}
+
+// Returns each answer that a walk may end up with.
+fn walk_answers(world: World, tied: [Int], others: [Int], seeds: [Int]) -> List<Drops> {
+  var answers = deciders(world, tied, others, seeds).map(team => against(world, tied, [team]))
+  if answers.is_empty() { answers.push(List.filled(tied.size, 0)) }
+
+  // There are too many orders to try in a large conference.
+  if others.size <= 5 {
+    expect Set.of(answers) == Set.of(
+      possible_orders(others, seeds)
+        .map(order => first_split(world, tied, order.map(team => List.filled(1, team))))
+    )
+  }
+
+  answers
+}
+
+fn first_seeds(world: World) -> List<Int> {
+  drops_by_share(world, world.teams(), world.teams()).map(drop => drop + 1)
 }
 
 // Returns none if the test has no answer yet.
-fn World.judge(self, kind: Kind, tied: [Int], seeds: [Int]) -> Drops? {
+fn judge(world: World, kind: Kind, tied: [Int], seeds: [Int]) -> Drops? {
   own = seeds[tied[0]]
   looks_down = kind is :each_other | :each_other_tier
-  others =
-    numbers(@team_count).filter(team => seeds[team] < own or (looks_down and seeds[team] > own))
-  counts = tied.flat_map(team => tied
-    .filter(other => other != team)
-    .map(other => @meetings(team, [other])))
+  others = world.teams().filter(team => seeds[team] < own or (looks_down and seeds[team] > own))
+  counts = tied.flat_map(
+    team => tied.filter(other => other != team).map(other => meetings(world, team, [other]))
+  )
   match kind {
     :among_all_met if counts.has(0) => List.filled(tied.size, 0)
     :among_evenly if counts.min() != counts.max() => List.filled(tied.size, 0)
-    :among | :among_all_met | :among_evenly => @against(tied, tied)
-    :all_higher => @against(tied, others)
+    :among | :among_all_met | :among_evenly => against(world, tied, tied)
+    :all_higher => against(world, tied, others)
     :each_higher | :each_other => {
-      answers = possible_orders(others, seeds)
-        .map(order => @first_split(tied, order.map(team => List.filled(1, team))))
+      answers = walk_answers(world, tied, others, seeds)
       if answers.all(answer => answer == answers[0]) { answers[0] } else { none }
     }
     :each_higher_tier | :each_other_tier => {
-      first = @first_seeds()
+      first = first_seeds(world)
       tiers = others.group_by(team => (first[team], seeds[team] > own))
-      @first_split(tied, tiers.keys().sorted().map(key => tiers[key]))
+      first_split(world, tied, tiers.keys().sorted().map(key => tiers[key]))
     }
-    :draw => {
-      ranks = tied.filter_map(team => @draw.find(team))
-      if ranks.size == tied.size { drops_of(ranks.map(rank => -rank)) } else { none }
+    :draw | :rating => {
+      ranks = tied.filter_map(team => world.rankings.get(kind)?.find(team))
+      if ranks.size < tied.size { return none }
+      ranks.map(rank => Int(ranks.count(other => other < rank)))
     }
   }
 }
 
 // Runs one step for the teams that share `seed`, and returns false if there's none to run.
-fn World.advance(self, seed: Int, edit seeds: List<Int>, edit next: List<(Int, Int)?>) -> Bool {
-  tied = numbers(@team_count).filter(team => seeds[team] == seed)
+fn advance(world: World, seed: Int, edit seeds: List<Int>, edit next: List<(Int, Int)?>) -> Bool {
+  tied = world.teams().filter(team => seeds[team] == seed)
   if tied.size < 2 { return false }
-  (section, step) = next[tied[0]] else (if tied.size == 2 { 0 } else { 1 }, 0)
-  rule = @sections[section].get(step) else return false
-  drops = @judge(rule.kind, tied, seeds) else return false
+  start = world.chapters.find_where(chapter => chapter.span.fits(tied.size))
+  (section, step) = next[tied[0]] else start.map(first => (Int(first), 0)) else return false
+  rule = world.chapters[section].rules.get(step) else return false
+  drops = judge(world, rule.kind, tied, seeds) else return false
+  clauses = rule.clauses + world.chapters[section].clauses
   for index, team in tied {
     seeds[team] += drops[index]
     left = drops.count(drop => drop == drops[index])
-    action = if left == 2 { rule.for_two } else { rule.for_more }
+    action = clauses.first_where(clause => clause.span.fits(left))?.action else "go on"
     next[team] = if left == tied.size or action == "go on" {
       (section, step + 1)
     } else if action == "start over" {
@@ -189,11 +128,11 @@ fn World.advance(self, seed: Int, edit seeds: List<Int>, edit next: List<(Int, I
 }
 
 // Returns each team's seed. Teams in an open tie all have the first of its seeds.
-pub fn World.seeds(self) -> List<Int> {
-  var seeds = @first_seeds(), seed: Int = @team_count
-  var next: List<(Int, Int)?> = List.filled(@team_count, none)
+pub fn final_seeds(world: World) -> List<Int> {
+  var seeds = first_seeds(world), seed: Int = world.names.size
+  var next: List<(Int, Int)?> = List.filled(seeds.size, none)
   while seed > 0 {
-    seed = if @advance(seed, edit seeds, edit next) { @team_count } else { seed - 1 }
+    seed = if advance(world, seed, edit seeds, edit next) { seeds.size } else { seed - 1 }
   }
 
   seeds

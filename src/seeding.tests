@@ -5,6 +5,7 @@ import ./procedure_file
 import ./report { seeding_report }
 import ./results_file
 import ./samples { interlocked_ties, order, three_way_tie }
+import ./worlds { World, random_world }
 
 const among = "record among tied teams"
 const one_step = "for any tie:\n1. {among}"
@@ -110,26 +111,23 @@ test "opponents that are taken together stay so after their own tie is broken" {
   expect order(steps([among, "{each_higher}, taking ties together"]), games) == "A B CD E"
 }
 
-// Checks one random conference against the model, which sees neither names nor the order of lines.
-fn checked_places(edit rng: random.Rng) -> List<Place> {
-  world = model.random_world(edit rng)
-  var names = List.filled_by(world.team_count, number => "Team {number}")
-  rng.shuffle(edit names)
-  procedure = procedure_file.parse(world.procedure_text())
-  season = results_file.parse(world.results_text(names, edit rng))
+// Checks one conference against the model, which sees neither names nor the order of lines.
+fn checked_places(world: World, edit rng: random.Rng) -> List<Place> {
+  procedure = procedure_file.parse(world.procedure_text(edit rng))
+  season = results_file.parse(world.results_text(edit rng))
   places = seed(procedure, season)
   report = seeding_report(procedure, season, places)
 
   // The seeds are read back from the printed table, so that it's checked too.
-  rows = report.lines()[1..1 + names.size].map(row => row.words().list()[..3].join(" "))
-  expected = world.seeds()
+  rows = report.lines()[1..1 + world.names.size].map(row => row.words().list().join(" "))
+  expected = model.final_seeds(world)
   for team, first in expected {
     last = first + expected.count(other => other == first) - 1
     range = if first == last { "{first}" } else { "{first}-{last}" }
-    expect rows.has("{range} {names[team]}")
+    expect rows.any(row => row.starts_with("{range} {world.names[team]} "))
   }
 
-  reordered = results_file.parse(world.results_text(names, edit rng))
+  reordered = results_file.parse(world.results_text(edit rng))
   expect seeding_report(procedure, reordered, seed(procedure, reordered)) == report
   places
 }
@@ -137,13 +135,19 @@ fn checked_places(edit rng: random.Rng) -> List<Place> {
 test "seeds match the model's, whatever the teams' names and the order of the file" {
   set_time_limit(120s)
   var rng = random.new(1), circles = 0, restarts = 0
-  for _ in 0..5000 {
-    places = checked_places(edit rng)
+  for _ in 0..10_000 {
+    places = checked_places(random_world(edit rng), edit rng)
     if waiting_circle(places, 0) is not none { circles += 1 }
     if places.any(own => own.trail.any(turn => turn.action == :start_over)) { restarts += 1 }
   }
 
   // The rarer paths have to be reached, or the comparison would show little.
-  expect circles >= 10
-  expect restarts >= 100
+  expect circles >= 20
+  expect restarts >= 200
+}
+
+// With `stet test --for`, this goes on to conferences that no earlier run has seen.
+test "any drawn conference matches the model" (start: u32) {
+  var rng = random.new(start)
+  _ = checked_places(random_world(edit rng), edit rng)
 }

@@ -1,0 +1,209 @@
+// Random conferences and procedures, and the files that describe them. This shares no code with the
+// program.
+import random
+
+pub table Kind     | wording: Str {
+  among            | "record among tied teams"
+  among_all_met    | "record among tied teams, if all have met"
+  among_evenly     | "record among tied teams, if all have met equally often"
+  all_higher       | "record against all higher finishers"
+  each_higher      | "record against each higher finisher"
+  each_higher_tier | "record against each higher finisher, taking ties together"
+  each_other       | "record against each other team"
+  each_other_tier  | "record against each other team, taking ties together"
+  draw             | "ranking Draw"
+  rating           | "ranking Power rating"
+}
+
+pub fn Kind.ranking_name(self) -> Text { @wording.trim_prefix("ranking ") }
+
+const max_teams = 14
+
+// The sizes of tie from `least` to `most`.
+pub data Span { least: Int, most: Int }
+
+pub fn Span.fits(self, size: Int) -> Bool { @least <= size <= @most }
+
+pub fn Span.phrase(self, for_all: Str) -> Text {
+  if @least == @most { return "{@least} teams" }
+  if @least == 2 { for_all } else { "{@least} or more teams" }
+}
+
+// An instruction, a step and a section, under names that the program doesn't use.
+pub data Clause { span: Span, action: Text }
+pub data Rule { kind: Kind, clauses: List<Clause> }
+pub data Chapter { span: Span, rules: List<Rule>, clauses: List<Clause> }
+
+// A team is a position in `names`, which are in no order.
+pub data World {
+  names: List<Text>,
+  games: List<(Int, Int)>,  // Each is a winner and a loser.
+  rankings: Map<Kind, List<Int>>,
+  chapters: List<Chapter>,
+}
+
+pub fn numbers(count: Size) -> List<Int> { List.filled_by(count, number => Int(number)) }
+
+pub fn World.teams(self) -> List<Int> { numbers(@names.size) }
+
+// Leaves out a clause that an earlier one covers, since the program refuses that.
+fn random_clauses(edit rng: random.Rng) -> List<Clause> {
+  actions: List<Text> = ["start over", "repeat this step", "go on"]
+  var clauses = List<Clause>()
+  for _ in 0..rng.below(4) {
+    least = 2 + rng.below(3) * rng.below(2)
+    span = Span { least, most: if rng.below(2) == 0 { least } else { max_teams } }
+    if not clauses.any(earlier => earlier.span.fits(span.least) and earlier.span.fits(span.most)) {
+      clauses.push(Clause { span, action: actions[rng.below(3)] })
+    }
+  }
+
+  clauses
+}
+
+// Small ties may have a section for each size, and some sizes may have none.
+fn random_chapters(edit rng: random.Rng) -> List<Chapter> {
+  last = 2 + rng.below(4)
+  var chapters = List<Chapter>()
+  for least in 2..=last {
+    if rng.below(8) == 0 and (least < last or not chapters.is_empty()) { continue }
+    var rules = List<Rule>()
+    for _ in 0..=rng.below(4) {
+      kind = Kind.all[rng.below(Kind.all.size)]
+      rules.push(Rule { kind, clauses: random_clauses(edit rng) })
+    }
+
+    span = Span { least, most: if least == last { max_teams } else { least } }
+    chapters.push(Chapter { span, rules, clauses: random_clauses(edit rng) })
+  }
+
+  rng.shuffle(edit chapters)
+  chapters
+}
+
+fn random_game(edit rng: random.Rng, one: Int, other: Int) -> (Int, Int) {
+  if rng.below(2) == 0 { (one, other) } else { (other, one) }
+}
+
+// Circles of wins give each team as many wins as losses. A few more games then lift some teams out
+// of that large tie, which takes many steps to break.
+fn balanced_games(edit rng: random.Rng, team_count: Size) -> List<(Int, Int)> {
+  var games = List<(Int, Int)>(), teams = numbers(team_count)
+  for _ in 0..2 + rng.below(5) {
+    rng.shuffle(edit teams)
+    size = 2 + rng.below(team_count - 1)
+    for index in 0..size { games.push((teams[index], teams[(index + 1) % size])) }
+  }
+
+  for _ in 0..rng.below(3) {
+    rng.shuffle(edit teams)
+    games.push((teams[0], teams[1]))
+  }
+
+  games
+}
+
+// Half of the schedules are round robins, as most real ones are.
+fn random_games(edit rng: random.Rng, team_count: Size) -> List<(Int, Int)> {
+  if team_count > 2 and rng.below(4) == 0 { return balanced_games(edit rng, team_count) }
+  rounds = rng.below(3)
+  var games = List<(Int, Int)>()
+  for one in 0..team_count {
+    for other in 0..one {
+      meetings = if rounds == 0 { rng.below(3) } else { rounds }
+      for _ in 0..meetings { games.push(random_game(edit rng, one, other)) }
+    }
+  }
+
+  games
+}
+
+// A ranking may be missing, or lack a team.
+fn random_rankings(edit rng: random.Rng, team_count: Size) -> Map<Kind, List<Int>> {
+  var rankings = Map<Kind, List<Int>>()
+  for kind in [Kind.draw, :rating] {
+    var order = numbers(team_count)
+    rng.shuffle(edit order)
+    order.truncate(team_count - rng.below(2))
+    if not order.is_empty() and rng.below(8) > 0 { rankings[kind] = order }
+  }
+
+  rankings
+}
+
+fn random_names(edit rng: random.Rng, team_count: Size) -> List<Text> {
+  var names =
+    "Ash,birch State,Cedar,Date Palm,elm,Fir,Gum,Holly,Ivy,juniper,Koa,Larch,Route 66,Yew".split(
+      ','
+    ).map(name => "{name}")
+  rng.shuffle(edit names)
+  names.truncate(team_count)
+  names
+}
+
+// Most conferences are small, since those are quick to check.
+pub fn random_world(edit rng: random.Rng) -> World {
+  team_count = 1 + rng.below(if rng.below(8) == 0 { max_teams } else { 7 })
+  World {
+    names: random_names(edit rng, team_count),
+    games: random_games(edit rng, team_count),
+    rankings: random_rankings(edit rng, team_count),
+    chapters: random_chapters(edit rng),
+  }
+}
+
+fn clause_lines(clauses: [Clause], indentation: Str) -> Text {
+  clauses
+    .map(clause => {
+      condition = if clause.span == Span { least: 2, most: max_teams } {
+        "a team separates"
+      } else {
+        "{clause.span.phrase("")} remain"
+      }
+
+      "{indentation}when {condition}, {clause.action}\n"
+    })
+    .join("")
+}
+
+// A section's own instructions go before its steps, between two of them or after them.
+pub fn World.procedure_text(self, edit rng: random.Rng) -> Text {
+  var text = ""
+  for chapter in @chapters {
+    var blocks = List<Text>()
+    for index, rule in chapter.rules {
+      blocks.push("  {index + 1}. {rule.kind.wording}\n{clause_lines(rule.clauses, "    ")}")
+    }
+
+    own_clauses = clause_lines(chapter.clauses, " ".repeat(rng.below(3)))
+    blocks.insert(rng.below(blocks.size + 1), own_clauses)
+    text.add("for {chapter.span.phrase("any tie")}:\n{blocks.join("")}")
+  }
+
+  text
+}
+
+fn game_line(edit rng: random.Rng, winner: Str, loser: Str) -> Text {
+  points = 90 + rng.below(10)
+  match rng.below(4) {
+    0 => "{winner} {points + 5}, {loser} {points}"
+    1 => "{loser} {points}, {winner} {points + 1}"
+    2 => "{winner.upper_ascii()} beat {loser.lower_ascii()}"
+    else => "{winner} beat {loser}"
+  }
+}
+
+// The lines are shuffled, including those that declare the teams.
+pub fn World.results_text(self, edit rng: random.Rng) -> Text {
+  var lines = @names.map(name => "teams: {name}")
+  for (winner, loser) in @games {
+    lines.push(game_line(edit rng, @names[winner], @names[loser]))
+  }
+
+  for kind, order in @rankings {
+    lines.push("ranking {kind.ranking_name()}: {order.map(team => @names[team]).join(", ")}")
+  }
+
+  rng.shuffle(edit lines)
+  lines.join("\n")
+}

@@ -97,6 +97,18 @@ test "a circular test names the ties in its circle" with scenarios {
   ])
 }
 
+test "a circle of three ties is named in the order that they wait" with scenarios {
+  // E hasn't played A or B, so its tie passes them and waits on F and G.
+  games = "AC CB BD DA CF FD DG GC EF EG FA AG GB BF AH BH IE IE IF IG"
+  expect_open_tie("for any tie:\n1. record against each other team", results(games), [
+    " 2-3  A        3-2  CIRCULAR TEST\n",
+    " 4-6  E        2-2  CIRCULAR TEST\n",
+    " 7-8  G        2-4  CIRCULAR TEST\n",
+    "the order of A and B needs that of C, D and E, which needs that of F and G, which needs that of A",
+    "the order of F and G needs that of A and B, which needs that of C, D and E, which needs that of F",
+  ])
+}
+
 test "a tie that waits on a circle isn't called circular itself" with scenarios {
   games = "{interlocked_ties} FA AG GB BF EF EG"
   expect_open_tie("for any tie:\n1. record against each other team", results(games), [

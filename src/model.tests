@@ -1,7 +1,7 @@
 // A slow model of the language, written from its description and sharing no code with the program.
 // It keeps a seed number for each team, works on the lowest tie first where the program takes the
 // highest, and checks a walk by trying every order that the other teams could still end in.
-import ./worlds { Kind, World }
+import ./worlds { Kind, World, numbers }
 
 fn wins(world: World, winners: [Int], losers: [Int]) -> Int {
   world.games.count(((winner, loser)) => winners.has(winner) and losers.has(loser))
@@ -52,43 +52,40 @@ fn deciders(world: World, tied: [Int], others: [Int], seeds: [Int]) -> List<Int>
   separating.filter(team => separating.all(other => seeds[other] >= seeds[team]))
 }
 
-// Returns each answer that a walk may end up with.
-fn walk_answers(world: World, tied: [Int], others: [Int], seeds: [Int]) -> List<Drops> {
-  var answers = deciders(world, tied, others, seeds).map(team => against(world, tied, [team]))
-  if answers.is_empty() { answers.push(List.filled(tied.size, 0)) }
+type Answer = decided(Drops) | depends_on(List<Int>) | unranked
+
+fn walk(world: World, tied: [Int], others: [Int], seeds: [Int]) -> Answer {
+  first = deciders(world, tied, others, seeds)
+  var answers = Set.of(first.map(team => against(world, tied, [team])))
+  if answers.is_empty() { answers.add(List.filled(tied.size, 0)) }
 
   // There are too many orders to try in a large conference.
   if others.size <= 5 {
-    expect Set.of(answers) == Set.of(
-      possible_orders(others, seeds)
-        .map(order => first_split(world, tied, order.map(team => List.filled(1, team))))
-    )
+    orders = possible_orders(others, seeds).map(order => order.map(team => List.filled(1, team)))
+    expect answers == Set.of(orders.map(order => first_split(world, tied, order)))
   }
 
-  answers
+  if answers.size == 1 { return :decided(answers.keys()[0]) }
+  :depends_on(others.filter(team => seeds[team] == seeds[first[0]]))
 }
 
 fn first_seeds(world: World) -> List<Int> {
   drops_by_share(world, world.teams(), world.teams()).map(drop => drop + 1)
 }
 
-// Returns none if the test has no answer yet.
-fn judge(world: World, kind: Kind, tied: [Int], seeds: [Int]) -> Drops? {
+fn judge(world: World, kind: Kind, tied: [Int], seeds: [Int]) -> Answer {
   own = seeds[tied[0]]
   looks_down = kind is :each_other | :each_other_tier
   others = world.teams().filter(team => seeds[team] < own or (looks_down and seeds[team] > own))
   counts = tied.flat_map(
     team => tied.filter(other => other != team).map(other => meetings(world, team, [other]))
   )
-  match kind {
+  :decided(match kind {
     :among_all_met if counts.has(0) => List.filled(tied.size, 0)
     :among_evenly if counts.min() != counts.max() => List.filled(tied.size, 0)
     :among | :among_all_met | :among_evenly => against(world, tied, tied)
     :all_higher => against(world, tied, others)
-    :each_higher | :each_other => {
-      answers = walk_answers(world, tied, others, seeds)
-      if answers.all(answer => answer == answers[0]) { answers[0] } else { none }
-    }
+    :each_higher | :each_other => return walk(world, tied, others, seeds)
     :each_higher_tier | :each_other_tier => {
       first = first_seeds(world)
       tiers = others.group_by(team => (first[team], seeds[team] > own))
@@ -96,26 +93,55 @@ fn judge(world: World, kind: Kind, tied: [Int], seeds: [Int]) -> Drops? {
     }
     :draw | :rating => {
       ranks = tied.filter_map(team => world.rankings.get(kind)?.find(team))
-      if ranks.size < tied.size { return none }
+      if ranks.size < tied.size { return :unranked }
       ranks.map(rank => Int(ranks.count(other => other < rank)))
     }
+  })
+}
+
+// Each list has an item for each team. Teams in a tie all have the first of its seeds.
+pub data Standings {
+  seeds: List<Int>,
+  next: List<(Int, Int)?>,   // A section and a step, or none to start from the top.
+  awaited: List<List<Int>>,  // The teams whose order this team's tie needs, if any.
+}
+
+pub fn Standings.holders(self, seed: Int) -> List<Int> {
+  numbers(@seeds.size).filter(team => @seeds[team] == seed)
+}
+
+// If the team's tie is in a circle of ties that each need the next one's order, returns the others.
+pub fn Standings.circle(self, team: Int) -> List<List<Int>>? {
+  var ties = List<List<Int>>(), needed = @awaited[team]
+  for _ in @seeds {
+    if needed.has(team) { return ties }
+    ties.push(needed)
+    needed = @awaited[try needed.first()]
   }
+
+  none
 }
 
 // Runs one step for the teams that share `seed`, and returns false if there's none to run.
-fn advance(world: World, seed: Int, edit seeds: List<Int>, edit next: List<(Int, Int)?>) -> Bool {
-  tied = world.teams().filter(team => seeds[team] == seed)
+fn Standings.advance(edit self, world: World, seed: Int) -> Bool {
+  tied = @holders(seed)
   if tied.size < 2 { return false }
   start = world.chapters.find_where(chapter => chapter.span.fits(tied.size))
-  (section, step) = next[tied[0]] else start.map(first => (Int(first), 0)) else return false
+  (section, step) = @next[tied[0]] else start.map(first => (Int(first), 0)) else return false
   rule = world.chapters[section].rules.get(step) else return false
-  drops = judge(world, rule.kind, tied, seeds) else return false
+  answer = judge(world, rule.kind, tied, @seeds)
+  for team in tied {
+    @awaited[team] = if answer is :depends_on(teams) { teams } else { [] }
+  }
+
+  :decided(drops) = answer else return false
+
   clauses = rule.clauses + world.chapters[section].clauses
   for index, team in tied {
-    seeds[team] += drops[index]
+    @seeds[team] += drops[index]
     left = drops.count(drop => drop == drops[index])
     action = clauses.first_where(clause => clause.span.fits(left))?.action else "go on"
-    next[team] = if left == tied.size or action == "go on" {
+    @next[team] = if left == tied.size or action == "go on" {
       (section, step + 1)
     } else if action == "start over" {
       none
@@ -127,13 +153,18 @@ fn advance(world: World, seed: Int, edit seeds: List<Int>, edit next: List<(Int,
   true
 }
 
-// Returns each team's seed. Teams in an open tie all have the first of its seeds.
-pub fn final_seeds(world: World) -> List<Int> {
-  var seeds = first_seeds(world), seed: Int = world.names.size
-  var next: List<(Int, Int)?> = List.filled(seeds.size, none)
-  while seed > 0 {
-    seed = if advance(world, seed, edit seeds, edit next) { seeds.size } else { seed - 1 }
+pub fn final_standings(world: World) -> Standings {
+  count = world.names.size
+  var standings = Standings {
+    seeds: first_seeds(world),
+    next: List.filled(count, none),
+    awaited: List.filled(count, []),
   }
 
-  seeds
+  var seed: Int = count
+  while seed > 0 {
+    seed = if standings.advance(world, seed) { count } else { seed - 1 }
+  }
+
+  standings
 }

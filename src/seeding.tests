@@ -5,7 +5,7 @@ import ./procedure_file
 import ./report { seeding_report }
 import ./results_file
 import ./samples { interlocked_ties, order, three_way_tie }
-import ./worlds { World, random_world }
+import ./worlds { World, random_world, tangled_world }
 
 const among = "record among tied teams"
 const one_step = "for any tie:\n1. {among}"
@@ -120,11 +120,15 @@ fn checked_places(world: World, edit rng: random.Rng) -> List<Place> {
 
   // The seeds are read back from the printed table, so that it's checked too.
   rows = report.lines()[1..1 + world.names.size].map(row => row.words().list().join(" "))
-  expected = model.final_seeds(world)
-  for team, first in expected {
-    last = first + expected.count(other => other == first) - 1
+  expected = model.final_standings(world)
+  for team, first in expected.seeds {
+    last = first + expected.holders(first).size - 1
     range = if first == last { "{first}" } else { "{first}-{last}" }
-    expect rows.any(row => row.starts_with("{range} {world.names[team]} "))
+    row = rows.first_where(row => row.starts_with("{range} {world.names[team]} ")) else "missing"
+    expect row != "missing"
+    is_circular = expected.circle(team) is not none
+    expect row.ends_with("CIRCULAR TEST") == is_circular
+    expect row.ends_with("UNBROKEN TIE") == (first < last and not is_circular)
   }
 
   reordered = results_file.parse(world.results_text(edit rng))
@@ -146,8 +150,27 @@ test "seeds match the model's, whatever the teams' names and the order of the fi
   expect restarts >= 200
 }
 
+test "ties that wait on each other match the model's, in circles of every length" {
+  set_time_limit(120s)
+  var rng = random.new(2), by_length = Map<Int, Int>(), outside = 0
+  for _ in 0..2000 {
+    places = checked_places(tangled_world(edit rng), edit rng)
+    for index, own in places {
+      if waiting_circle(places, index) is some(others) {
+        by_length.increment(others.size + 1)
+      } else if own.status is :waiting(_, _) {
+        outside += 1
+      }
+    }
+  }
+
+  for length in 2..=4 { expect (by_length.get(length) else 0) >= 20 }
+  expect outside >= 20
+}
+
 // With `stet test --for`, this goes on to conferences that no earlier run has seen.
 test "any drawn conference matches the model" (start: u32) {
   var rng = random.new(start)
   _ = checked_places(random_world(edit rng), edit rng)
+  _ = checked_places(tangled_world(edit rng), edit rng)
 }

@@ -152,6 +152,57 @@ pub fn random_world(edit rng: random.Rng) -> World {
   }
 }
 
+// Ties of two or three teams, each of which plays two teams of another tie.
+fn tangled_games(edit rng: random.Rng, ties: [List<Int>]) -> List<(Int, Int)> {
+  var games = List<(Int, Int)>()
+  for index, tie in ties {
+    hop = if rng.below(4) == 0 { 1 + rng.below(ties.size - 1) } else { 1 }
+    target = ties[(index + hop) % ties.size]
+    for team in tie {
+      (beaten, stronger) = random_game(edit rng, target[0], target[1])
+      games.extend([(team, beaten), (stronger, team)])
+    }
+  }
+
+  games
+}
+
+// A conference whose ties are likely to wait on each other. Chance almost never makes a circle of
+// three ties. Teams 0 and 1 win and lose all their games, which only serve to level each tie.
+pub fn tangled_world(edit rng: random.Rng) -> World {
+  var ties = List<List<Int>>(), team_count: Size = 2
+  for _ in 0..2 + rng.below(3) {
+    size = if rng.below(4) == 0 { 2 } else { 3 }
+    ties.push(numbers(team_count + size).last_items(size))
+    team_count += size
+  }
+
+  var games = tangled_games(edit rng, ties)
+  most = numbers(team_count)
+      .map(team => games.count(game => game.0 == team or game.1 == team))
+      .max()
+    else panic("there are teams")
+  rng.shuffle(edit ties)
+  for index, tie in ties {
+    for team in tie {
+      for _ in games.count(game => game.0 == team)..most { games.push((team, 1)) }
+      for _ in games.count(game => game.1 == team)..most + index { games.push((0, team)) }
+    }
+  }
+
+  var chapters = random_chapters(edit rng)
+  for edit chapter in chapters {
+    chapter.rules[rng.below(min(chapter.rules.size, 2))].kind = :each_other
+  }
+
+  World {
+    names: random_names(edit rng, team_count),
+    games,
+    rankings: random_rankings(edit rng, team_count),
+    chapters,
+  }
+}
+
 fn clause_lines(clauses: [Clause], indentation: Str) -> Text {
   clauses
     .map(clause => {

@@ -1,25 +1,25 @@
 // A slow model of the language, written from its description and sharing no code with the program.
-// It keeps a seed number for each team, works on the lowest tie first where the program takes the
-// highest, and checks a walk by trying every order that the other teams could still end in.
+// It keeps a seed number for each team, can work on the lowest tie first where the program takes
+// the highest, and checks a walk by trying every order that the other teams could still end in.
 import ./worlds { Kind, World, numbers }
 
-fn wins(world: World, winners: [Int], losers: [Int]) -> Int {
+pub fn wins(world: World, winners: [Int], losers: [Int]) -> Int {
   world.games.count(((winner, loser)) => winners.has(winner) and losers.has(loser))
 }
 
-fn meetings(world: World, team: Int, others: [Int]) -> Int {
+pub fn meetings(world: World, team: Int, others: [Int]) -> Int {
   wins(world, [team], others) + wins(world, others, [team])
 }
 
 // For each tied team, how many of the others a test puts above it.
-type Drops = List<Int>
+pub type Drops = List<Int>
 
 fn drops_by_share(world: World, tied: [Int], others: [Int]) -> Drops {
   shares = tied.map(team => (wins(world, [team], others), max(meetings(world, team, others), 1)))
   shares.map(own => Int(shares.count(other => other.0 * own.1 > own.0 * other.1)))
 }
 
-fn against(world: World, tied: [Int], others: [Int]) -> Drops {
+pub fn against(world: World, tied: [Int], others: [Int]) -> Drops {
   if tied.any(team => meetings(world, team, others) == 0) { return List.filled(tied.size, 0) }
   drops_by_share(world, tied, others)
 }
@@ -52,7 +52,7 @@ fn deciders(world: World, tied: [Int], others: [Int], seeds: [Int]) -> List<Int>
   separating.filter(team => separating.all(other => seeds[other] >= seeds[team]))
 }
 
-type Answer = decided(Drops) | depends_on(List<Int>) | unranked
+pub type Answer = decided(Drops) | depends_on(List<Int>) | unranked
 
 fn walk(world: World, tied: [Int], others: [Int], seeds: [Int]) -> Answer {
   first = deciders(world, tied, others, seeds)
@@ -69,28 +69,43 @@ fn walk(world: World, tied: [Int], others: [Int], seeds: [Int]) -> Answer {
   :depends_on(others.filter(team => seeds[team] == seeds[first[0]]))
 }
 
-fn first_seeds(world: World) -> List<Int> {
+pub fn first_seeds(world: World) -> List<Int> {
   drops_by_share(world, world.teams(), world.teams()).map(drop => drop + 1)
 }
 
-fn judge(world: World, kind: Kind, tied: [Int], seeds: [Int]) -> Answer {
+// The teams that a test of opponents may look at.
+pub fn opponents(kind: Kind, tied: [Int], seeds: [Int]) -> List<Int> {
   own = seeds[tied[0]]
   looks_down = kind is :each_other | :each_other_tier
-  others = world.teams().filter(team => seeds[team] < own or (looks_down and seeds[team] > own))
-  counts = tied.flat_map(
-    team => tied.filter(other => other != team).map(other => meetings(world, team, [other]))
-  )
+  numbers(seeds.size).filter(team => seeds[team] < own or (looks_down and seeds[team] > own))
+}
+
+// The opponents by conference percentage, with those above the tie apart from those below it.
+pub fn tiers(world: World, kind: Kind, tied: [Int], seeds: [Int]) -> List<List<Int>> {
+  first = first_seeds(world)
+  by_tier =
+    opponents(kind, tied, seeds).group_by(team => (first[team], seeds[team] > seeds[tied[0]]))
+  by_tier.keys().sorted().map(key => by_tier[key])
+}
+
+// How often each pair of the teams has met.
+pub fn series_lengths(world: World, tied: [Int]) -> List<Int> {
+  tied.flat_map(team => tied
+    .filter(other => other != team)
+    .map(other => meetings(world, team, [other])))
+}
+
+fn judge(world: World, kind: Kind, tied: [Int], seeds: [Int]) -> Answer {
+  others = opponents(kind, tied, seeds)
+  counts = series_lengths(world, tied)
   :decided(match kind {
     :among_all_met if counts.has(0) => List.filled(tied.size, 0)
     :among_evenly if counts.min() != counts.max() => List.filled(tied.size, 0)
     :among | :among_all_met | :among_evenly => against(world, tied, tied)
     :all_higher => against(world, tied, others)
     :each_higher | :each_other => return walk(world, tied, others, seeds)
-    :each_higher_tier | :each_other_tier => {
-      first = first_seeds(world)
-      tiers = others.group_by(team => (first[team], seeds[team] > own))
-      first_split(world, tied, tiers.keys().sorted().map(key => tiers[key]))
-    }
+    :each_higher_tier | :each_other_tier =>
+      first_split(world, tied, tiers(world, kind, tied, seeds))
     :draw | :rating => {
       ranks = tied.filter_map(team => world.rankings.get(kind)?.find(team))
       if ranks.size < tied.size { return :unranked }
@@ -99,27 +114,52 @@ fn judge(world: World, kind: Kind, tied: [Int], seeds: [Int]) -> Answer {
   })
 }
 
+// A step that a team went through.
+pub data Visit {
+  section: Int,
+  step: Int,
+  tied: List<Int>,
+  seeds: List<Int>,  // Every team's, just before the step.
+  answer: Answer,
+  action: Text? = none,  // What the team was told to do, if it was left in a smaller tie.
+}
+
 // Each list has an item for each team. Teams in a tie all have the first of its seeds.
 pub data Standings {
   seeds: List<Int>,
-  next: List<(Int, Int)?>,   // A section and a step, or none to start from the top.
-  awaited: List<List<Int>>,  // The teams whose order this team's tie needs, if any.
+  next: List<(Int, Int)?>,  // A section and a step, or none to start from the top.
+  visits: List<List<Visit>>,
 }
 
 pub fn Standings.holders(self, seed: Int) -> List<Int> {
   numbers(@seeds.size).filter(team => @seeds[team] == seed)
 }
 
+// The teams whose order this team's tie needs, if any.
+pub fn Standings.awaited(self, team: Int) -> List<Int> {
+  if @visits[team].last()?.answer is some(:depends_on(teams)) { teams } else { [] }
+}
+
 // If the team's tie is in a circle of ties that each need the next one's order, returns the others.
 pub fn Standings.circle(self, team: Int) -> List<List<Int>>? {
-  var ties = List<List<Int>>(), needed = @awaited[team]
+  var ties = List<List<Int>>(), needed = @awaited(team)
   for _ in @seeds {
     if needed.has(team) { return ties }
     ties.push(needed)
-    needed = @awaited[try needed.first()]
+    needed = @awaited(try needed.first())
   }
 
   none
+}
+
+// A step that had no answer is told just once: as it ran when it came to its present answer.
+fn Standings.record(edit self, team: Int, visit: Visit) {
+  if @visits[team].last() is some(last) and last.answer is not :decided(_) {
+    if last.answer == visit.answer { return }
+    _ = @visits[team].pop()
+  }
+
+  @visits[team].push(visit)
 }
 
 // Runs one step for the teams that share `seed`, and returns false if there's none to run.
@@ -129,18 +169,25 @@ fn Standings.advance(edit self, world: World, seed: Int) -> Bool {
   start = world.chapters.find_where(chapter => chapter.span.fits(tied.size))
   (section, step) = @next[tied[0]] else start.map(first => (Int(first), 0)) else return false
   rule = world.chapters[section].rules.get(step) else return false
-  answer = judge(world, rule.kind, tied, @seeds)
-  for team in tied {
-    @awaited[team] = if answer is :depends_on(teams) { teams } else { [] }
+  visit = Visit {
+    section,
+    step,
+    tied,
+    seeds: @seeds,
+    answer: judge(world, rule.kind, tied, @seeds),
   }
 
-  :decided(drops) = answer else return false
+  :decided(drops) = visit.answer else {
+    for team in tied { @record(team, visit) }
+    return false
+  }
 
   clauses = rule.clauses + world.chapters[section].clauses
   for index, team in tied {
     @seeds[team] += drops[index]
     left = drops.count(drop => drop == drops[index])
     action = clauses.first_where(clause => clause.span.fits(left))?.action else "go on"
+    @record(team, Visit { ..visit, action: if 1 < left < tied.size { action } else { none } })
     @next[team] = if left == tied.size or action == "go on" {
       (section, step + 1)
     } else if action == "start over" {
@@ -153,18 +200,28 @@ fn Standings.advance(edit self, world: World, seed: Int) -> Bool {
   true
 }
 
-pub fn final_standings(world: World) -> Standings {
-  count = world.names.size
+// Always works on the first of `priorities` whose tie has a step to run.
+fn standings_by(world: World, priorities: [Int]) -> Standings {
   var standings = Standings {
     seeds: first_seeds(world),
-    next: List.filled(count, none),
-    awaited: List.filled(count, []),
+    next: List.filled(world.names.size, none),
+    visits: List.filled(world.names.size, []),
   }
 
-  var seed: Int = count
-  while seed > 0 {
-    seed = if standings.advance(world, seed) { count } else { seed - 1 }
+  var index = 0
+  while priorities.get(index) is some(seed) {
+    index = if standings.advance(world, seed) { 0 } else { index + 1 }
   }
 
   standings
+}
+
+// The reasoning is told from the highest tie down, but that order mustn't decide anything.
+pub fn final_standings(world: World) -> Standings {
+  seeds = world.teams().map(team => team + 1)
+  downward = standings_by(world, seeds)
+  upward = standings_by(world, seeds.reversed())
+  expect upward.seeds == downward.seeds
+  for team in world.teams() { expect upward.awaited(team) == downward.awaited(team) }
+  downward
 }

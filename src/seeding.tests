@@ -1,5 +1,5 @@
 import random
-import ./model
+import ./audit { expect_report }
 import ./place { waiting_circle }
 import ./procedure_file
 import ./report { seeding_report }
@@ -111,36 +111,40 @@ test "opponents that are taken together stay so after their own tie is broken" {
   expect order(steps([among, "{each_higher}, taking ties together"]), games) == "A B CD E"
 }
 
-// Checks one conference against the model, which sees neither names nor the order of lines.
-fn checked_places(world: World, edit rng: random.Rng) -> List<Place> {
+// Checks one conference against the model, whose seeds use neither names nor line order.
+fn checked_seeding(world: World, edit rng: random.Rng) -> (List<Place>, Text) {
   procedure = procedure_file.parse(world.procedure_text(edit rng))
   season = results_file.parse(world.results_text(edit rng))
   places = seed(procedure, season)
   report = seeding_report(procedure, season, places)
-
-  // The seeds are read back from the printed table, so that it's checked too.
-  rows = report.lines()[1..1 + world.names.size].map(row => row.words().list().join(" "))
-  expected = model.final_standings(world)
-  for team, first in expected.seeds {
-    last = first + expected.holders(first).size - 1
-    range = if first == last { "{first}" } else { "{first}-{last}" }
-    row = rows.first_where(row => row.starts_with("{range} {world.names[team]} ")) else "missing"
-    expect row != "missing"
-    is_circular = expected.circle(team) is not none
-    expect row.ends_with("CIRCULAR TEST") == is_circular
-    expect row.ends_with("UNBROKEN TIE") == (first < last and not is_circular)
-  }
+  expect_report(world, report)
 
   reordered = results_file.parse(world.results_text(edit rng))
   expect seeding_report(procedure, reordered, seed(procedure, reordered)) == report
-  places
+  (places, report)
 }
 
-test "seeds match the model's, whatever the teams' names and the order of the file" {
+const rare_phrases: List<Text> = [
+  "The answer is the same in any order of",
+  "The results are circular",
+  "have met more often than others",
+  "haven't met",
+  "There are no such teams",
+  "is No. 14",
+  "repeat this step.",
+  "for 5 or more teams",
+  "has no section for",
+  "has no more steps",
+  "it waits for that ranking",
+  "it waits on the tie of",
+]
+
+test "the seeds and their reasoning match the model's, whatever the names and the file's order" {
   set_time_limit(120s)
-  var rng = random.new(1), circles = 0, restarts = 0
+  var rng = random.new(1), circles = 0, restarts = 0, unseen = copy rare_phrases
   for _ in 0..10_000 {
-    places = checked_places(random_world(edit rng), edit rng)
+    (places, report) = checked_seeding(random_world(edit rng), edit rng)
+    unseen.retain(phrase => not report.contains(phrase))
     if waiting_circle(places, 0) is not none { circles += 1 }
     if places.any(own => own.trail.any(turn => turn.action == :start_over)) { restarts += 1 }
   }
@@ -148,13 +152,14 @@ test "seeds match the model's, whatever the teams' names and the order of the fi
   // The rarer paths have to be reached, or the comparison would show little.
   expect circles >= 20
   expect restarts >= 200
+  expect unseen == []
 }
 
 test "ties that wait on each other match the model's, in circles of every length" {
   set_time_limit(120s)
   var rng = random.new(2), by_length = Map<Int, Int>(), outside = 0
   for _ in 0..2000 {
-    places = checked_places(tangled_world(edit rng), edit rng)
+    (places, _) = checked_seeding(tangled_world(edit rng), edit rng)
     for index, own in places {
       if waiting_circle(places, index) is some(others) {
         by_length.increment(others.size + 1)
@@ -171,6 +176,6 @@ test "ties that wait on each other match the model's, in circles of every length
 // With `stet test --for`, this goes on to conferences that no earlier run has seen.
 test "any drawn conference matches the model" (start: u32) {
   var rng = random.new(start)
-  _ = checked_places(random_world(edit rng), edit rng)
-  _ = checked_places(tangled_world(edit rng), edit rng)
+  _ = checked_seeding(random_world(edit rng), edit rng)
+  _ = checked_seeding(tangled_world(edit rng), edit rng)
 }

@@ -1,0 +1,280 @@
+// Checks every line of a printed report against the model. This shares no code with the program.
+import ./model { Standings, Visit, against, meetings, wins }
+import ./worlds { Kind, World }
+
+// The printed lines, and how many of them have been checked.
+pub type Page { lines: List<Text>, checked: Size = 0 }
+
+pub fn Page.new(printed: Str) -> Page { Page { lines: printed.split('\n').map(line => "{line}") } }
+
+fn Page.next_line(edit self) -> Text {
+  expect @checked < @lines.size
+  @checked += 1
+  @lines[@checked - 1]
+}
+
+pub fn Page.expect_line(edit self, expected: Str) { expect @next_line() == expected }
+
+// Columns are at least two spaces apart. The fixed cases in main.tests check how they line up.
+pub fn Page.expect_row(edit self, cells: [Text]) {
+  line = @next_line()
+  expect line.split_text("  ").map(cell => "{cell.trim()}").filter(cell => cell != "") == cells
+}
+
+pub fn Page.expect_end(self) { expect @lines[@checked..] == [""] }
+
+pub fn alphabetical(world: World, teams: [Int]) -> List<Int> {
+  teams.sorted_by(team => world.names[team].lower_ascii())
+}
+
+fn in_words(items: [Text]) -> Text {
+  var text = ""
+  for index, item in items {
+    if index > 0 {
+      text.add(if index == items.size - 1 { " and " } else { ", " })
+    }
+
+    text.add(item)
+  }
+
+  text
+}
+
+fn named(world: World, teams: [Int]) -> Text {
+  in_words(alphabetical(world, teams).map(team => world.names[team]))
+}
+
+pub fn seed_span(first: Int, count: Int) -> Text {
+  if count > 1 { "{first}-{first + count - 1}" } else { "{first}" }
+}
+
+fn won_lost(world: World, team: Int, others: [Int]) -> Text {
+  "{wins(world, [team], others)}-{wins(world, others, [team])}"
+}
+
+// Finds the smallest denominator by trying each.
+fn share(world: World, team: Int, others: [Int]) -> Text {
+  won = wins(world, [team], others)
+  games = max(meetings(world, team, others), 1)
+  var denominator = 1
+  while won * denominator % games != 0 { denominator += 1 }
+  if denominator == 1 { "{won / games}" } else { "{won * denominator / games}/{denominator}" }
+}
+
+fn records(world: World, tied: [Int], others: [Int]) -> Text {
+  idle = tied.filter(team => meetings(world, team, others) == 0)
+  entries = alphabetical(world, tied).map(team => {
+    if idle.has(team) { return "{world.names[team]} no games" }
+    "{world.names[team]} {won_lost(world, team, others)} ({share(world, team, others)})"
+  })
+
+  "{entries.join(", ")}{if idle.is_empty() { "" } else { ", so they can't be compared" }}."
+}
+
+fn records_against(world: World, tied: [Int], others: [Int]) -> Text {
+  "Against {named(world, others)}: {records(world, tied, others)}"
+}
+
+// Returns none if the step applies. Of the pairs that haven't met, it names the first.
+fn excuse(world: World, kind: Kind, tied: [Int]) -> Text? {
+  if kind is :among { return none }
+  for team in alphabetical(world, tied) {
+    for other in alphabetical(world, tied) {
+      if other != team and meetings(world, team, [other]) == 0 {
+        return "It doesn't apply: {named(world, [team, other])} haven't met."
+      }
+    }
+  }
+
+  if kind is :among_all_met or Set.of(model.series_lengths(world, tied)).size == 1 { return none }
+  "It doesn't apply: some of these teams have met more often than others."
+}
+
+// Every team that shares a seed is shown, down to the first seed that has one which separates.
+fn walk_evidence(world: World, visit: Visit, others: [Int]) -> List<Text> {
+  var lines = List<Text>()
+  by_seed = others.group_by(team => visit.seeds[team])
+  for seed in by_seed.keys().sorted() {
+    level = alphabetical(world, by_seed[seed])
+    for team in level { lines.push(records_against(world, visit.tied, [team])) }
+    if level.all(team => against(world, visit.tied, [team]).sum() == 0) { continue }
+    if level.size > 1 and visit.answer is :decided(_) {
+      lines.push("The answer is the same in any order of {named(world, level)}.")
+    }
+
+    break
+  }
+
+  lines
+}
+
+fn tier_evidence(world: World, kind: Kind, visit: Visit) -> List<Text> {
+  var lines = List<Text>()
+  for tier in model.tiers(world, kind, visit.tied, visit.seeds) {
+    lines.push(records_against(world, visit.tied, tier))
+    if against(world, visit.tied, tier).sum() > 0 { break }
+  }
+
+  lines
+}
+
+fn rank_evidence(world: World, order: [Int], tied: [Int]) -> Text {
+  var entries = Map<Int, Text>()
+  for index, team in order { entries[team] = "{world.names[team]} is No. {index + 1}" }
+  "{alphabetical(world, tied).map(team => entries[team]).join(", ")}."
+}
+
+fn evidence(world: World, kind: Kind, visit: Visit) -> List<Text> {
+  others = model.opponents(kind, visit.tied, visit.seeds)
+  match kind {
+    :among | :among_all_met | :among_evenly => [
+      excuse(world, kind, visit.tied) else records(world, visit.tied, visit.tied),
+    ]
+    :draw | :rating if visit.answer is :unranked => []
+    :draw | :rating => [rank_evidence(world, world.rankings[kind], visit.tied)]
+    _ if others.is_empty() => ["There are no such teams."]
+    :all_higher => [records_against(world, visit.tied, others)]
+    :each_higher | :each_other => walk_evidence(world, visit, others)
+    :each_higher_tier | :each_other_tier => tier_evidence(world, kind, visit)
+  }
+}
+
+fn took_series(world: World, team: Int, other: Int) -> Bool {
+  wins(world, [team], [other]) > wins(world, [other], [team])
+}
+
+// Drops each team that took no series from the rest. Only a circle keeps any from being dropped.
+fn has_circle_of_wins(world: World, teams: [Int]) -> Bool {
+  winners = teams.filter(team => teams.any(other => took_series(world, team, other)))
+  if winners.size == teams.size { not teams.is_empty() } else { has_circle_of_wins(world, winners) }
+}
+
+// A tie may hold several circles, and any true one may be the one that's shown.
+fn Page.expect_circle_of_wins(edit self, world: World, tied: [Int]) {
+  line = @next_line()
+  chain = line.trim_prefix("    Nobody separates. The results are circular: ").trim_suffix(".")
+  expect line == "    Nobody separates. The results are circular: {chain}."
+  teams = chain.split_text(" over ").map(name => world.names.find_where(own => own == name) else -1)
+  expect teams.all(team => tied.has(team))
+  expect teams.size > 3 and teams.first() == teams.last() and Set.of(teams).size == teams.size - 1
+  for index in 1..teams.size { expect took_series(world, teams[index - 1], teams[index]) }
+}
+
+// The teams that a step moved down by this many seeds.
+fn dropped_by(visit: Visit, drops: [Int], drop: Int) -> List<Int> {
+  worlds.numbers(drops.size).filter(index => drops[index] == drop).map(index => visit.tied[index])
+}
+
+fn verdict(world: World, kind: Kind, visit: Visit) -> Text {
+  match visit.answer {
+    :decided(drops) if drops.sum() == 0 => "Nobody separates."
+    :decided(drops) => {
+      clauses = Set.of(drops).keys().sorted().map(drop => {
+        teams = dropped_by(visit, drops, drop)
+        verb = if teams.size > 1 { "stay tied for seeds" } else { "takes seed" }
+        "{named(world, teams)} {verb} {seed_span(visit.seeds[teams[0]] + drop, teams.size)}"
+      })
+
+      "{clauses.join("; ")}."
+    }
+    :depends_on(teams) => "The answer depends on the order of {named(world, teams)}."
+    :unranked => {
+      missing = visit.tied.filter(team => world.rankings.get(kind)?.find(team) is none)
+      "The results have no \"{kind.wording}:\" line with {named(world, missing)}."
+    }
+  }
+}
+
+fn step_title(world: World, visit: Visit) -> Text {
+  "Step {visit.step + 1} for {world.chapters[visit.section].span.phrase("any tie")}"
+}
+
+fn Page.expect_visit(edit self, world: World, visit: Visit, team: Int) {
+  kind = world.chapters[visit.section].rules[visit.step].kind
+  @expect_line("  {step_title(world, visit)}: {kind.wording}")
+  for line in evidence(world, kind, visit) { @expect_line("    {line}") }
+
+  is_among =
+    kind is :among | :among_all_met | :among_evenly and excuse(world, kind, visit.tied) is none
+  conclusion = verdict(world, kind, visit)
+  if is_among and conclusion == "Nobody separates." and has_circle_of_wins(world, visit.tied) {
+    @expect_circle_of_wins(world, visit.tied)
+  } else {
+    @expect_line("    {conclusion}")
+  }
+
+  if visit.action is some(action) and visit.answer is :decided(drops) {
+    own = drops[visit.tied.find(team) else panic("a team only visits its own ties")]
+    @expect_line("    {named(world, dropped_by(visit, drops, own))} {action}.")
+  }
+}
+
+fn why_open(world: World, standings: Standings, tied: [Int]) -> Text {
+  if standings.circle(tied[0]) is some(others) {
+    needed = (others + [tied]).map(teams => "needs that of {named(world, teams)}")
+    return "CIRCULAR TEST: the order of {named(world, tied)} {needed.join(", which ")}."
+  }
+
+  reason = match standings.visits[tied[0]].last()?.answer {
+    some(:depends_on(teams)) => "it waits on the tie of {named(world, teams)}, which stays open"
+    some(:unranked) => "it waits for that ranking"
+    _ if standings.next[tied[0]] is none => "the procedure has no section for {tied.size} teams"
+    else => "the procedure has no more steps"
+  }
+
+  "UNBROKEN TIE: {reason}."
+}
+
+fn Page.expect_account(edit self, world: World, standings: Standings, tied: [Int]) {
+  team = tied[0]
+  holders = tied.map(own => "{world.names[own]} ({won_lost(world, own, world.teams())})")
+  title = if tied.size > 1 { "Seeds" } else { "Seed" }
+  @expect_line("{title} {seed_span(standings.seeds[team], tied.size)}: {in_words(holders)}")
+
+  percentage = share(world, team, world.teams())
+  level = world.teams().filter(other => share(world, other, world.teams()) == percentage)
+  subject = if level.size > 1 { "{named(world, level)} share" } else { "No other team has" }
+  @expect_line("  {subject} a conference percentage of {percentage}.")
+
+  for visit in standings.visits[team] { @expect_visit(world, visit, team) }
+  if tied.size > 1 {
+    @expect_line("  {why_open(world, standings, tied)} No winner is picked.")
+  }
+}
+
+fn decided_by(world: World, standings: Standings, team: Int) -> Text {
+  if standings.circle(team) is not none { return "CIRCULAR TEST" }
+  if standings.holders(standings.seeds[team]).size > 1 { return "UNBROKEN TIE" }
+  standings.visits[team].last().map(visit => step_title(world, visit)) else "Conference record"
+}
+
+// The teams that hold or share each seed, from the first seed to the last.
+pub fn lineup(world: World, standings: Standings) -> List<List<Int>> {
+  Set.of(standings.seeds).keys().sorted().map(seed => alphabetical(world, standings.holders(seed)))
+}
+
+// Checks the table, and then the account of each seed.
+pub fn Page.expect_seeding(edit self, world: World, standings: Standings) {
+  @expect_row(["Seed", "Team", "Record", "Decided by"])
+  for tied in lineup(world, standings) {
+    for team in tied {
+      @expect_row([
+        seed_span(standings.seeds[team], tied.size),
+        world.names[team],
+        won_lost(world, team, world.teams()),
+        decided_by(world, standings, team),
+      ])
+    }
+  }
+
+  for tied in lineup(world, standings) {
+    @expect_line("")
+    @expect_account(world, standings, tied)
+  }
+}
+
+pub fn expect_report(world: World, printed: Str) {
+  var page = Page(printed)
+  page.expect_seeding(world, model.final_standings(world))
+  page.expect_end()
+}

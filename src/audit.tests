@@ -16,14 +16,14 @@ fn Page.next_line(edit self) -> Text {
 pub fn Page.expect_line(edit self, expected: Str) { expect @next_line() == expected }
 
 // Columns are at least two spaces apart. The fixed cases in main.tests check how they line up.
-pub fn Page.expect_row(edit self, cells: [Text]) {
+fn Page.expect_row(edit self, cells: [Text]) {
   line = @next_line()
   expect line.split_text("  ").map(cell => "{cell.trim()}").filter(cell => cell != "") == cells
 }
 
 pub fn Page.expect_end(self) { expect @lines[@checked..] == [""] }
 
-pub fn alphabetical(world: World, teams: [Int]) -> List<Int> {
+fn alphabetical(world: World, teams: [Int]) -> List<Int> {
   teams.sorted_by(team => world.names[team].lower_ascii())
 }
 
@@ -44,7 +44,7 @@ fn named(world: World, teams: [Int]) -> Text {
   in_words(alphabetical(world, teams).map(team => world.names[team]))
 }
 
-pub fn seed_span(first: Int, count: Int) -> Text {
+fn seed_span(first: Int, count: Int) -> Text {
   if count > 1 { "{first}-{first + count - 1}" } else { "{first}" }
 }
 
@@ -249,7 +249,7 @@ fn decided_by(world: World, standings: Standings, team: Int) -> Text {
 }
 
 // The teams that hold or share each seed, from the first seed to the last.
-pub fn lineup(world: World, standings: Standings) -> List<List<Int>> {
+fn lineup(world: World, standings: Standings) -> List<List<Int>> {
   Set.of(standings.seeds).keys().sorted().map(seed => alphabetical(world, standings.holders(seed)))
 }
 
@@ -277,4 +277,69 @@ pub fn expect_report(world: World, printed: Str) {
   var page = Page(printed)
   page.expect_seeding(world, model.final_standings(world))
   page.expect_end()
+}
+
+// Every combination of winners, in alphabetical order.
+pub fn codes(game_count: Int) -> List<Text> {
+  if game_count == 0 { return [""] }
+  codes(game_count - 1).flat_map(start => ["{start}A", "{start}B"])
+}
+
+fn outcome_text(world: World, winner: Int, loser: Int) -> Text {
+  "{world.names[winner]} over {world.names[loser]}"
+}
+
+pub fn combination_title(world: World, code: Str) -> Text {
+  outcomes = world.outcomes(code).map(((winner, loser)) => outcome_text(world, winner, loser))
+  "{code}: {outcomes.join(", ")}"
+}
+
+fn short_seeding(world: World, standings: Standings) -> Text {
+  entries = lineup(world, standings).map(tied => {
+    span = seed_span(standings.seeds[tied[0]], tied.size)
+    entry = "{span} {tied.map(team => world.names[team]).join(" = ")}"
+    if standings.circle(tied[0]) is not none { return "{entry} (circular test)" }
+    if tied.size > 1 { "{entry} (unbroken tie)" } else { entry }
+  })
+
+  entries.join(", ")
+}
+
+// The teams with the best chances come first.
+fn Page.expect_possible_seeds(edit self, world: World, endings: [Standings]) {
+  spans = world.teams().map(team => endings.map(ending => {
+    (ending.seeds[team], ending.holders(ending.seeds[team]).size)
+  }))
+
+  possible = spans.map(own => Set.of(own).keys().sorted())
+  for team in alphabetical(world, world.teams()).sorted_by(team => possible[team]) {
+    entries = possible[team].map(span => {
+      entry = "{seed_span(span.0, span.1)} ({spans[team].count(other => other == span)})"
+      if span.1 > 1 { "tied {entry}" } else { entry }
+    })
+
+    @expect_row([world.names[team], entries.join(", ")])
+  }
+}
+
+// Checks the games left, the seeding for each combination of winners, and the possible seeds.
+pub fn Page.expect_outlook(edit self, world: World) {
+  for line in ["", "Games left", ""] { @expect_line(line) }
+  @expect_row(["Game", "A", "B"])
+  for index, (one, other) in world.fixtures {
+    @expect_row(["{index + 1}", outcome_text(world, one, other), outcome_text(world, other, one)])
+  }
+
+  for line in ["", "Seeding for each combination of winners"] { @expect_line(line) }
+  var endings = List<Standings>()
+  for code in codes(world.fixtures.size) {
+    ending = model.final_standings(world.after(code))
+    @expect_line("")
+    @expect_line(combination_title(world, code))
+    @expect_line("  {short_seeding(world, ending)}")
+    endings.push(ending)
+  }
+
+  for line in ["", "Possible seeds (and in how many combinations)", ""] { @expect_line(line) }
+  @expect_possible_seeds(world, endings)
 }

@@ -1,6 +1,10 @@
 // These tests run the real main on a simulated machine.
+import random
 import server/scenarios { CommandResult, run_command, start_command, write_file }
+import ./audit { Page }
+import ./model
 import ./samples { interlocked_ties, results, three_way_tie }
+import ./worlds { World, random_world, tangled_world }
 
 const restarting = """
   for 2 teams:
@@ -230,6 +234,75 @@ test "a combination is explained as if its games had been played" with scenarios
       == refused("--explain needs 2 letters: A or B for each game left")
     expect run_command("p played --explain A")
       == refused("--explain is for games that are left, and none are")
+  })
+}
+
+// Checks a run's exit code and the seeding that it prints first, and returns the rest of its
+// output.
+fn checked_run(arguments: Str, heading: Str, world: World) -> Page {
+  run = run_command(arguments)
+  expected = model.final_standings(world)
+  has_open_tie = Set.of(expected.seeds).size < world.names.size
+  expect (run.exit_code, run.stderr) == (if has_open_tie { 1 } else { 0 }, "")
+
+  var page = Page(run.stdout)
+  page.expect_line(heading)
+  page.expect_line("")
+  page.expect_seeding(world, expected)
+  page
+}
+
+// Checks all that the command prints for a conference, and all that it explains.
+fn check_last_weekend(world: World, edit rng: random.Rng) {
+  write_file("p", world.procedure_text(edit rng))
+  write_file("r", world.results_text(edit rng))
+  count = world.fixtures.size
+  if count == 0 {
+    return checked_run("p r", "Final seeding", world).expect_end()
+  }
+
+  heading = "Seeding so far, with {count} {if count == 1 { "game" } else { "games" }} left"
+  var page = checked_run("p r", heading, world)
+  page.expect_outlook(world)
+  page.expect_end()
+
+  for code in audit.codes(count) {
+    title = "Seeding for {audit.combination_title(world, code)}"
+    checked_run("p r --explain {code}", title, world.after(code)).expect_end()
+  }
+}
+
+test "the list, the possible seeds and each explanation match the model's" with scenarios {
+  set_time_limit(120s)
+  var rng = random.new(each(0..6))
+  with_files("", "", () => {
+    for round in 0..50 {
+      world = if round % 4 == 0 { tangled_world(edit rng) } else { random_world(edit rng) }
+      check_last_weekend(world.with_games_left(edit rng, round % 5), edit rng)
+    }
+  })
+}
+
+test "ten games left are listed, and eleven aren't unless that's asked for" with scenarios {
+  set_time_limit(120s)
+  var rng = random.new(3), world = random_world(edit rng)
+  while world.names.size != 5 or world.games.size != 20 { world = random_world(edit rng) }
+
+  with_files(world.procedure_text(edit rng), "", () => {
+    (count, option, is_listed) = each((10, "", true), (11, "", false), (11, "--max-games 11", true))
+    unfinished = world.with_games_left(edit rng, count)
+    write_file("r", unfinished.results_text(edit rng))
+    var page = checked_run("p r {option}", "Seeding so far, with {count} games left", unfinished)
+    if is_listed {
+      page.expect_outlook(unfinished)
+    } else {
+      page.expect_line("")
+      page.expect_line(
+        "The combinations of winners aren't listed. To list them, pass --max-games 11."
+      )
+    }
+
+    page.expect_end()
   })
 }
 

@@ -40,6 +40,7 @@ pub data World {
   games: List<(Int, Int)>,  // Each is a winner and a loser.
   rankings: Map<Kind, List<Int>>,
   chapters: List<Chapter>,
+  fixtures: List<(Int, Int)> = [],  // The games that are left.
 }
 
 pub fn numbers(count: Size) -> List<Int> { List.filled_by(count, number => Int(number)) }
@@ -203,6 +204,26 @@ pub fn tangled_world(edit rng: random.Rng) -> World {
   }
 }
 
+// Takes back some of the games, so that one combination of winners leads to the world as it was.
+pub fn World.with_games_left(self, edit rng: random.Rng, at_most: Size) -> World {
+  var games = copy @games
+  rng.shuffle(edit games)
+  left = games.split_off(max(games.size - at_most, 0))
+  World { ..self, games, fixtures: left.map(((one, other)) => random_game(edit rng, one, other)) }
+}
+
+// In a code, A means that the team that's named first wins.
+pub fn World.outcomes(self, code: Str) -> List<(Int, Int)> {
+  numbers(@fixtures.size).map(index => {
+    (first, second) = @fixtures[index]
+    if code[index] == 'A' { (first, second) } else { (second, first) }
+  })
+}
+
+pub fn World.after(self, code: Str) -> World {
+  World { ..self, games: @outcomes(code) + @games, fixtures: [] }
+}
+
 fn clause_lines(clauses: [Clause], indentation: Str) -> Text {
   clauses
     .map(clause => {
@@ -244,7 +265,8 @@ fn game_line(edit rng: random.Rng, winner: Str, loser: Str) -> Text {
   }
 }
 
-// The lines are shuffled, including those that declare the teams.
+// The lines are shuffled, including those that declare the teams. Only the games that are left keep
+// their order, since that's the order of a code's letters.
 pub fn World.results_text(self, edit rng: random.Rng) -> Text {
   var lines = @names.map(name => "teams: {name}")
   for (winner, loser) in @games {
@@ -256,5 +278,12 @@ pub fn World.results_text(self, edit rng: random.Rng) -> Text {
   }
 
   rng.shuffle(edit lines)
+  var earliest = 0
+  for (first, second) in @fixtures {
+    earliest += rng.below(lines.size - earliest + 1)
+    lines.insert(earliest, "{@names[first]} vs {@names[second]}")
+    earliest += 1
+  }
+
   lines.join("\n")
 }

@@ -1,33 +1,11 @@
 // The language's tests, each of which compares the teams of one tie.
 import ./fraction { Fraction }
-import ./groups { Group, Scores, Team, appearances, outscores, split }
+import ./groups { Group, Scores, Team, is_level, outscores, split }
 import ./place { Evidence, Finding, Place, Records, Verdict }
 import ./procedure { Meetings, Reach, Test, TiedOpponents }
 import ./season { Season, is_better }
-
-// A separation shares out just these teams.
-pub spec fn keeps_teams(verdict: Verdict, teams: [Team]) -> Bool {
-  :separated(parts) = verdict else return true
-  (every team: Team { appearances(parts, team) == teams.count_of(team) }) and every group in parts {
-    every team in group { teams.has(team) }
-  }
-}
-
-// A separation puts one team in a higher group than another just when its record is better.
-pub spec fn follows_records(verdict: Verdict, season: Season, opponents: [Team]) -> Bool {
-  :separated(parts) = verdict else return true
-  every at, group in parts {
-    every other_at, other_group in parts {
-      every one in group {
-        every other in other_group {
-          (at < other_at) == is_better(
-            season.record_against(one, opponents),
-            season.record_against(other, opponents),
-          )
-        }
-      }
-    }
-  }
+import ./verdicts {
+  has_met_later, is_by_record_among, is_by_records, is_right, keeps_teams, schedule_allows,
 }
 
 fn records_against(season: Season, teams: [Team], opponents: [Team]) -> Records {
@@ -38,6 +16,7 @@ fn records_against(season: Season, teams: [Team], opponents: [Team]) -> Records 
 
 fn by_score(teams: [Team], scores: Scores) -> Verdict {
   claim keeps_teams(result, teams)
+  claim if result is not :separated(_) { result is :level and is_level(teams, scores) }
   claim if result is :separated(parts) {
     every at, group in parts {
       every other_at, other_group in parts {
@@ -71,23 +50,34 @@ fn by_records(teams: [Team], records: Records) -> Verdict {
 
 // Returns what's wrong with the tied teams' schedule, if it isn't as the step asks.
 fn schedule_fault(season: Season, teams: [Team], meetings: Meetings) -> Evidence? {
+  claim (result is none) == schedule_allows(season, teams, meetings)
+
   if meetings is :any_number { return none }
 
-  var counts = Set<Int>()
+  first_series = season.record_against(teams[0], [teams[1]])
+  var is_even = true
   for index, team in teams {
-    for other in teams[index + 1..] {
-      series = season.record_against(team, [other])
-      if series.is_empty() { return :never_met(team, other) }
-      counts.add(series.wins + series.losses)
+    invariant every first in 0..index { has_met_later(season, teams, first, teams.size, false) }
+    invariant is_even
+      == every first in 0..index { has_met_later(season, teams, first, teams.size, true) }
+
+    spec was_even = is_even
+    for later in index + 1..teams.size {
+      invariant has_met_later(season, teams, index, later, false)
+      invariant is_even == (was_even and has_met_later(season, teams, index, later, true))
+
+      series = season.record_against(team, [teams[later]])
+      if series.is_empty() { return :never_met(team, teams[later]) }
+      if series.wins + series.losses != first_series.wins + first_series.losses { is_even = false }
     }
   }
 
-  if meetings is :equally_often and counts.size > 1 { :met_unequally } else { none }
+  if meetings is :equally_often and not is_even { :met_unequally } else { none }
 }
 
 fn among_tied(season: Season, teams: [Team], meetings: Meetings) -> Finding {
   claim keeps_teams(result.verdict, teams)
-  claim follows_records(result.verdict, season, teams)
+  claim is_by_record_among(result.verdict, season, teams, meetings)
 
   if schedule_fault(season, teams, meetings) is some(fault) {
     return Finding { evidence: [fault], verdict: :level }
@@ -183,7 +173,7 @@ fn by_ranking(season: Season, teams: [Team], name: Str) -> Finding {
 // Runs a test on the tie at `index`.
 pub fn run(test: Test, season: Season, places: [Place], index: Size) -> Finding {
   claim keeps_teams(result.verdict, places[index].teams)
-  claim if test is :among_tied(_) { follows_records(result.verdict, season, places[index].teams) }
+  claim is_right(result, test, season, places[index].teams)
 
   teams = places[index].teams
   match test {

@@ -1,0 +1,101 @@
+// What each test has to conclude about a tie. Only claims use this, so none of it is built.
+import ./groups { Group, Team, appearances }
+import ./place { Finding, Verdict }
+import ./procedure { Meetings, Test }
+import ./season { Record, Season, is_better }
+
+// A separation shares out just these teams, into at least two groups.
+pub spec fn keeps_teams(verdict: Verdict, teams: [Team]) -> Bool {
+  :separated(parts) = verdict else return true
+  parts.size > 1
+    and (every team: Team { appearances(parts, team) == teams.count_of(team) })
+    and every group in parts {
+      group.size > 0 and every team in group { teams.has(team) }
+    }
+}
+
+pub spec fn games_against(season: Season, team: Team, opponents: [Team]) -> Int {
+  record = season.record_against(team, opponents)
+  record.wins + record.losses
+}
+
+pub spec fn all_have_played(season: Season, teams: [Team], opponents: [Team]) -> Bool {
+  every team in teams { games_against(season, team, opponents) > 0 }
+}
+
+pub spec fn did_better(season: Season, one: Team, other: Team, opponents: [Team]) -> Bool {
+  is_better(season.record_against(one, opponents), season.record_against(other, opponents))
+}
+
+// One team is in a higher group than another just when its record is better.
+pub spec fn follows_records(parts: [Group], season: Season, opponents: [Team]) -> Bool {
+  every at, group in parts {
+    every other_at, other_group in parts {
+      every one in group {
+        every other in other_group { (at < other_at) == did_better(season, one, other, opponents) }
+      }
+    }
+  }
+}
+
+// The teams' percentages against these opponents are equal, or one of them has no games there.
+pub spec fn are_level(season: Season, teams: [Team], opponents: [Team]) -> Bool {
+  not all_have_played(season, teams, opponents) or every one in teams {
+    every other in teams { not did_better(season, one, other, opponents) }
+  }
+}
+
+pub spec fn is_by_records(
+  verdict: Verdict,
+  season: Season,
+  teams: [Team],
+  opponents: [Team],
+) -> Bool {
+  match verdict {
+    :level => are_level(season, teams, opponents)
+    :separated(parts) =>
+      all_have_played(season, teams, opponents) and follows_records(parts, season, opponents)
+    :needs_order(_) | :needs_ranking(_, _) => false
+  }
+}
+
+// The team at `first` has met those after it, up to `end`. With `equally`, it has met each as often
+// as the first two teams have met.
+pub spec fn has_met_later(
+  season: Season,
+  teams: [Team],
+  first: Int,
+  end: Int,
+  equally: Bool,
+) -> Bool {
+  every second in first + 1..end {
+    if 0 <= first and second < teams.size {
+      games = games_against(season, teams[first], [teams[second]])
+      games > 0 and if equally { games == games_against(season, teams[0], [teams[1]]) }
+    }
+  }
+}
+
+pub spec fn schedule_allows(season: Season, teams: [Team], meetings: Meetings) -> Bool {
+  meetings is :any_number or every first in 0..teams.size {
+    has_met_later(season, teams, first, teams.size, meetings is :equally_often)
+  }
+}
+
+// The only opponents that count are the tied teams themselves.
+pub spec fn is_by_record_among(
+  verdict: Verdict,
+  season: Season,
+  teams: [Team],
+  meetings: Meetings,
+) -> Bool {
+  if schedule_allows(season, teams, meetings) {
+    is_by_records(verdict, season, teams, teams)
+  } else {
+    verdict is :level
+  }
+}
+
+pub spec fn is_right(finding: Finding, test: Test, season: Season, teams: [Team]) -> Bool {
+  if test is :among_tied(meetings) { is_by_record_among(finding.verdict, season, teams, meetings) }
+}

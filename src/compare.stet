@@ -5,7 +5,8 @@ import ./place { Evidence, Finding, Place, Records, Verdict }
 import ./procedure { Meetings, Reach, Test, TiedOpponents }
 import ./season { Season, is_better }
 import ./verdicts {
-  has_met_later, is_by_record_among, is_by_records, is_right, keeps_teams, schedule_allows,
+  agrees_with_all, are_level, follows_one, has_met_later, is_by_opponents, is_by_ranking,
+  is_by_record_among, is_by_records, is_right, keeps_teams, ranks_above, schedule_allows,
 }
 
 fn records_against(season: Season, teams: [Team], opponents: [Team]) -> Records {
@@ -89,6 +90,16 @@ fn among_tied(season: Season, teams: [Team], meetings: Meetings) -> Finding {
 
 fn against_together(season: Season, teams: [Team], opponents: Group) -> Finding {
   claim keeps_teams(result.verdict, teams)
+  claim if opponents.size > 0 {
+    result.evidence is [:against(shown, _)]
+      and shown == opponents
+      and is_by_records(result.verdict, season, teams, opponents)
+  } else {
+    result.evidence is [:no_opponents] and result.verdict is :level
+  }
+
+  claim if opponents.size > 0 and result.verdict is :level { are_level(season, teams, opponents) }
+  claim result.verdict is :level | :separated(_)
 
   if opponents.is_empty() {
     return Finding { evidence: [:no_opponents], verdict: :level }
@@ -102,6 +113,7 @@ fn against_together(season: Season, teams: [Team], opponents: Group) -> Finding 
 // if all those that would separate the teams would do it in the same way.
 fn against_in_any_order(season: Season, teams: [Team], opponents: Group) -> Finding {
   claim keeps_teams(result.verdict, teams)
+  claim is_by_opponents(result, season, teams)
 
   findings = opponents.map(opponent => against_together(season, teams, [opponent]))
   var evidence = findings.flat_map(finding => finding.evidence)
@@ -111,6 +123,8 @@ fn against_in_any_order(season: Season, teams: [Team], opponents: Group) -> Find
     return Finding { evidence, verdict: :needs_order(opponents) }
   }
 
+  prove agrees_with_all(first.verdict, evidence, season, teams)
+  prove follows_one(first.verdict, evidence, season, teams)
   if opponents.size > 1 { evidence.push(:any_order(opponents)) }
   Finding { evidence, verdict: first.verdict }
 }
@@ -133,6 +147,7 @@ fn walk(
   tied: TiedOpponents,
 ) -> Finding {
   claim keeps_teams(result.verdict, places[index].teams)
+  claim is_by_opponents(result, season, places[index].teams)
 
   teams = places[index].teams
   var stops = opponent_groups(places[..index], tied)
@@ -143,6 +158,8 @@ fn walk(
 
   var evidence = List<Evidence>()
   for opponents in stops {
+    invariant agrees_with_all(:level, evidence, season, teams)
+
     finding = match tied {
       :in_seed_order => against_in_any_order(season, teams, opponents)
       :together => against_together(season, teams, opponents)
@@ -158,6 +175,7 @@ fn walk(
 // A missing rank stops the tie. If the step were skipped, a later one might pick the wrong winner.
 fn by_ranking(season: Season, teams: [Team], name: Str) -> Finding {
   claim keeps_teams(result.verdict, teams)
+  claim is_by_ranking(result.verdict, season.ranking(name)?.teams else [], teams)
 
   order: [Team] = season.ranking(name)?.teams else []
   missing = teams.filter(team => not order.has(team))
@@ -167,6 +185,12 @@ fn by_ranking(season: Season, teams: [Team], name: Str) -> Finding {
 
   ranks = Map.of(teams, team => (team, 1 + (order.find(team) else panic("no team is missing"))))
   scores = Map.of(teams, team => (team, Fraction { numerator: 1, denominator: ranks[team] }))
+  prove every one in teams {
+    every other in teams {
+      outscores(scores, one, other) == ranks_above(order, one, other)
+    }
+  }
+
   Finding { evidence: [:ranked(ranks)], verdict: by_score(teams, scores) }
 }
 

@@ -1,6 +1,6 @@
 // What each test has to conclude about a tie. Only claims use this, so none of it is built.
 import ./groups { Group, Team, appearances }
-import ./place { Finding, Verdict }
+import ./place { Evidence, Finding, Verdict }
 import ./procedure { Meetings, Test }
 import ./season { Record, Season, is_better }
 
@@ -40,6 +40,7 @@ pub spec fn follows_records(parts: [Group], season: Season, opponents: [Team]) -
 
 // The teams' percentages against these opponents are equal, or one of them has no games there.
 pub spec fn are_level(season: Season, teams: [Team], opponents: [Team]) -> Bool {
+  opaque
   not all_have_played(season, teams, opponents) or every one in teams {
     every other in teams { not did_better(season, one, other, opponents) }
   }
@@ -51,6 +52,7 @@ pub spec fn is_by_records(
   teams: [Team],
   opponents: [Team],
 ) -> Bool {
+  opaque
   match verdict {
     :level => are_level(season, teams, opponents)
     :separated(parts) =>
@@ -96,6 +98,69 @@ pub spec fn is_by_record_among(
   }
 }
 
+// Nothing that the reasoning shows goes against the verdict.
+pub spec fn agrees_with_all(
+  verdict: Verdict,
+  evidence: [Evidence],
+  season: Season,
+  teams: [Team],
+) -> Bool {
+  every shown in evidence {
+    if shown is :against(opponents, _) {
+      are_level(season, teams, opponents) or is_by_records(verdict, season, teams, opponents)
+    }
+  }
+}
+
+pub spec fn follows_one(
+  verdict: Verdict,
+  evidence: [Evidence],
+  season: Season,
+  teams: [Team],
+) -> Bool {
+  any shown in evidence {
+    shown is :against(opponents, _) and is_by_records(verdict, season, teams, opponents)
+  }
+}
+
+// This doesn't say which opponents are looked at, or when the verdict has to wait.
+pub spec fn is_by_opponents(finding: Finding, season: Season, teams: [Team]) -> Bool {
+  Finding { evidence, verdict } = finding
+  match verdict {
+    :level => agrees_with_all(verdict, evidence, season, teams)
+    :separated(_) => agrees_with_all(verdict, evidence, season, teams)
+      and follows_one(verdict, evidence, season, teams)
+    :needs_order(_) => true
+    :needs_ranking(_, _) => false
+  }
+}
+
+pub spec fn ranks_above(order: [Team], one: Team, other: Team) -> Bool {
+  order.find(one) is some(own) and order.find(other) is some(theirs) and own < theirs
+}
+
+// A ranking that has every team settles the whole tie, and any other stops it.
+pub spec fn is_by_ranking(verdict: Verdict, order: [Team], teams: [Team]) -> Bool {
+  if any team in teams { not order.has(team) } { return verdict is :needs_ranking(_, _) }
+  match verdict {
+    :level => every one in teams {
+      every other in teams { one == other }
+    }
+    :separated(parts) => every at, group in parts {
+      every other_at, other_group in parts {
+        every one in group {
+          every other in other_group { (at < other_at) == ranks_above(order, one, other) }
+        }
+      }
+    }
+    :needs_order(_) | :needs_ranking(_, _) => false
+  }
+}
+
 pub spec fn is_right(finding: Finding, test: Test, season: Season, teams: [Team]) -> Bool {
-  if test is :among_tied(meetings) { is_by_record_among(finding.verdict, season, teams, meetings) }
+  match test {
+    :among_tied(meetings) => is_by_record_among(finding.verdict, season, teams, meetings)
+    :higher_combined | :walk(_, _) => is_by_opponents(finding, season, teams)
+    :ranking(name) => is_by_ranking(finding.verdict, season.ranking(name)?.teams else [], teams)
+  }
 }

@@ -29,6 +29,15 @@ pub spec fn all_above(higher: [Team], lower: [Team], scores: Scores) -> Bool {
   }
 }
 
+// The group has each of the teams that's level with one of its own, and no other.
+pub spec fn is_whole(group: [Team], teams: [Team], scores: Scores) -> Bool {
+  every one in group {
+    every other in teams {
+      group.has(other) == (not outscores(scores, one, other) and not outscores(scores, other, one))
+    }
+  }
+}
+
 proof fn level_with_the_best(scores: Scores, best: Team, group: [Team]) {
   require scores.has(best)
   require every team in group {
@@ -57,12 +66,14 @@ pub fn split(teams: [Team], scores: Scores) -> List<Group> {
 
   // No team is lost or repeated.
   claim every team: Team { appearances(result, team) == teams.count_of(team) }
+  claim every team in teams { result.any(group => group.has(team)) }
   claim every group in result {
     group.size > 0 and every team in group { teams.has(team) }
   }
 
   // Teams stay together only if they're level, and are parted only by a better score.
   claim every group in result { is_level(group, scores) }
+  claim every group in result { is_whole(group, teams, scores) }
   claim every lower in 0..result.size {
     every higher in 0..lower { all_above(result[higher], result[lower], scores) }
   }
@@ -73,6 +84,7 @@ pub fn split(teams: [Team], scores: Scores) -> List<Group> {
       appearances(groups, team) + rest.count_of(team) == teams.count_of(team)
     }
 
+    invariant every team in teams { rest.has(team) or groups.any(group => group.has(team)) }
     invariant every team in rest { teams.has(team) }
     invariant every group in groups {
       group.size > 0 and every team in group { teams.has(team) }

@@ -1,4 +1,5 @@
 // A tiebreaking procedure, as the officials wrote it.
+import ./trails { direction }
 
 // The sizes of tie that a section or an instruction is for.
 pub type Sizes = exactly(Int) | at_least(Int)
@@ -68,6 +69,8 @@ pub fn Procedure.step(self, at: Position) -> read Step? { @sections[at.section].
 
 // The step's own instructions come before those of its section.
 pub fn Procedure.action_after(self, at: Position, remaining: Int) -> Action {
+  claim result == direction(self, at, remaining)
+
   section = @sections[at.section]
   for instruction in section.steps[at.step].instructions + section.instructions {
     if instruction.remaining.has(remaining) { return instruction.action }

@@ -36,11 +36,23 @@ pub spec fn is_better(one: Record, other: Record) -> Bool {
   one.wins * max(other.wins + other.losses, 1) > other.wins * max(one.wins + one.losses, 1)
 }
 
+pub spec fn finishes_above(season: Season, one: Team, other: Team) -> Bool {
+  opaque
+  is_better(season.conference_record(one), season.conference_record(other))
+}
+
 pub Record is Shown {
   fn text(self) -> Text { "{@wins}-{@losses}" }
 }
 
-pub fn Season.teams(self) -> Group { List.filled_by(@names.size, team => Team(team)) }
+pub fn Season.teams(self) -> Group {
+  claim every team: Team { result.has(team) == (team < @names.size) }
+  claim every team: Team {
+    result.count_of(team) == if team < @names.size { 1 } else { 0 }
+  }
+
+  List.filled_by(@names.size, team => Team(team))
+}
 
 pub fn Season.ranking(self, name: Str) -> read Ranking? {
   @rankings.first_where(ranking => unicode.name_key(ranking.name) == unicode.name_key(name))

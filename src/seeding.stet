@@ -1,10 +1,11 @@
 // Runs a procedure. The standings begin as one place for each conference percentage, and each step
 // either leaves a place whole or replaces it with smaller ones.
 import ./compare
-import ./groups { Group, Team, outscores, split }
+import ./groups { Group, Team, appearances, outscores, split }
 import ./place { Place, Status, Turn, first_seed }
 import ./procedure { Position, Procedure }
-import ./season { Season, is_better }
+import ./season { Season, finishes_above }
+import ./trails { follows_procedure, is_at, is_true_turn, is_whole_tier, leads_to, next_after }
 
 pub spec fn times_placed(places: [Place], team: Team) -> Int {
   places.sum(own => own.teams.count_of(team))
@@ -18,9 +19,7 @@ pub spec fn has_each_team_once(places: [Place], season: Season) -> Bool {
 
 pub spec fn none_better(teams: [Team], others: [Team], season: Season) -> Bool {
   every team in teams {
-    every other in others {
-      not is_better(season.conference_record(team), season.conference_record(other))
-    }
+    every other in others { not finishes_above(season, team, other) }
   }
 }
 
@@ -38,9 +37,16 @@ fn starting_status(procedure: Procedure, size: Int) -> Status {
   if procedure.start(size) is some(position) { :due(position) } else { :no_section }
 }
 
-fn by_conference_record(procedure: Procedure, season: Season) -> List<Place> {
-  claim has_each_team_once(result, season)
-  claim respects_records(result, season)
+// Returns a group for each conference percentage, from the best to the worst.
+fn conference_tiers(season: Season) -> List<Group> {
+  claim every team: Team {
+    appearances(result, team) == if team < season.names.size { 1 } else { 0 }
+  }
+
+  claim every tier in result { tier.size > 0 and is_whole_tier(season, tier) }
+  claim every lower in 0..result.size {
+    every higher in 0..lower + 1 { none_better(result[lower], result[higher], season) }
+  }
 
   teams = season.teams()
   percentages = Map.of(teams, team => (team, season.conference_record(team).percentage()))
@@ -48,16 +54,19 @@ fn by_conference_record(procedure: Procedure, season: Season) -> List<Place> {
   // This step keeps arithmetic out of the rest of the proof, which makes it much quicker.
   prove every one in teams {
     every other in teams {
-      outscores(percentages, one, other)
-        == is_better(season.conference_record(one), season.conference_record(other))
+      outscores(percentages, one, other) == finishes_above(season, one, other)
     }
   }
 
-  tiers = split(teams, percentages)
-  prove every lower in 0..tiers.size {
-    every higher in 0..lower + 1 { none_better(tiers[lower], tiers[higher], season) }
-  }
+  split(teams, percentages)
+}
 
+fn by_conference_record(procedure: Procedure, season: Season) -> List<Place> {
+  claim has_each_team_once(result, season)
+  claim respects_records(result, season)
+  claim every own in result { follows_procedure(procedure, season, own) }
+
+  tiers = conference_tiers(season)
   List.filled_by(tiers.size, tier => {
     Place {
       teams: tiers[tier],
@@ -71,6 +80,13 @@ fn by_conference_record(procedure: Procedure, season: Season) -> List<Place> {
 // Makes the place for one of the groups that `turn` has split `tie` into.
 fn smaller_place(procedure: Procedure, tie: Place, turn: Turn, teams: Group) -> Place {
   claim result.teams == teams
+  claim every season: Season {
+    if teams.size > 0
+        and turn.finding.verdict is :separated(_)
+        and leads_to(procedure, season, tie.trail + [turn], teams) {
+      follows_procedure(procedure, season, result)
+    }
+  }
 
   if teams.size == 1 {
     return Place { ..tie, teams, trail: tie.trail + [turn], status: :seeded }
@@ -101,6 +117,9 @@ fn take_step(
   index: Size,
   position: Position,
 ) -> List<Place> {
+  proved require index < places.size and follows_procedure(procedure, season, places[index])
+  proved require places[index].status is :due(at) | :waiting(at, _) and at == position
+  claim every own in result { follows_procedure(procedure, season, own) }
   claim every team: Team {
     times_placed(result, team) == places[index].teams.count_of(team)
   }
@@ -110,6 +129,9 @@ fn take_step(
   }
 
   tie = resumed(places[index])
+  prove tie.teams.size > 1
+  prove leads_to(procedure, season, tie.trail, tie.teams)
+  prove is_at(next_after(procedure, tie.trail, tie.teams.size), position)
   step = procedure.step(position) else return [Place { ..tie, status: :out_of_steps }]
   finding = compare.run(step.test, season, places, index)
   turn = Turn {
@@ -117,6 +139,13 @@ fn take_step(
     teams: tie.teams,
     first_seed: first_seed(places, index),
     finding: Frozen.of(finding),
+  }
+
+  prove is_true_turn(procedure, season, position, tie.teams, turn.finding)
+  prove if turn.finding.verdict is :separated(parts) {
+    every teams in parts { leads_to(procedure, season, tie.trail + [turn], teams) }
+  } else {
+    leads_to(procedure, season, tie.trail + [turn], tie.teams)
   }
 
   status: Status = match turn.finding.verdict {
@@ -146,11 +175,19 @@ pub fn seed(procedure: Procedure, season: Season) -> List<Place> {
   claim has_each_team_once(result, season)
   claim respects_records(result, season)
 
+  // Each place was reached by running the procedure, as far as it could go.
+  claim every own in result { follows_procedure(procedure, season, own) }
+  claim every own in result { own.status is not :due(_) }
+  claim every own in result {
+    if own.status is :waiting(_, awaited) { result.any(other => other.teams == awaited) }
+  }
+
   var places = by_conference_record(procedure, season)
   while next_tie(places) is some((index, position)) {
     // A step only shares out the teams of one place, within that place's own seeds.
     invariant has_each_team_once(places, season)
     invariant respects_records(places, season)
+    invariant every own in places { follows_procedure(procedure, season, own) }
 
     replacements = take_step(procedure, season, places, index, position)
     places = places[..index] + replacements + places[index + 1..]

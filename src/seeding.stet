@@ -5,7 +5,10 @@ import ./groups { Group, Team, appearances, outscores, split }
 import ./place { Place, Status, Turn, first_seed }
 import ./procedure { Position, Procedure }
 import ./season { Season, finishes_above }
-import ./trails { follows_procedure, is_at, is_true_turn, is_whole_tier, leads_to, next_after }
+import ./trails {
+  follows_procedure, has_reasons, keeps_separations, reasons_stand, is_at, is_true_turn,
+  is_whole_tier, leads_to, next_after,
+}
 
 pub spec fn times_placed(places: [Place], team: Team) -> Int {
   places.sum(own => own.teams.count_of(team))
@@ -45,6 +48,14 @@ fn conference_tiers(season: Season) -> List<Group> {
 
   claim every tier in result { tier.size > 0 and is_whole_tier(season, tier) }
   claim every lower in 0..result.size {
+    every higher in 0..lower {
+      every one in result[higher] {
+        every other in result[lower] { finishes_above(season, one, other) }
+      }
+    }
+  }
+
+  claim every lower in 0..result.size {
     every higher in 0..lower + 1 { none_better(result[lower], result[higher], season) }
   }
 
@@ -64,6 +75,7 @@ fn conference_tiers(season: Season) -> List<Group> {
 fn by_conference_record(procedure: Procedure, season: Season) -> List<Place> {
   claim has_each_team_once(result, season)
   claim respects_records(result, season)
+  claim has_reasons(result, season)
   claim every own in result { follows_procedure(procedure, season, own) }
 
   tiers = conference_tiers(season)
@@ -80,6 +92,8 @@ fn by_conference_record(procedure: Procedure, season: Season) -> List<Place> {
 // Makes the place for one of the groups that `turn` has split `tie` into.
 fn smaller_place(procedure: Procedure, tie: Place, turn: Turn, teams: Group) -> Place {
   claim result.teams == teams
+  claim keeps_separations(tie.trail, result.trail)
+  claim result.trail.last() is some(last) and identical(last.finding, turn.finding)
   claim every season: Season {
     if teams.size > 0
         and turn.finding.verdict is :separated(_)
@@ -120,6 +134,8 @@ fn take_step(
   proved require index < places.size and follows_procedure(procedure, season, places[index])
   proved require places[index].status is :due(at) | :waiting(at, _) and at == position
   claim every own in result { follows_procedure(procedure, season, own) }
+  claim every own in result { keeps_separations(places[index].trail, own.trail) }
+  claim has_reasons(result, season)
   claim every team: Team {
     times_placed(result, team) == places[index].teams.count_of(team)
   }
@@ -130,6 +146,7 @@ fn take_step(
 
   tie = resumed(places[index])
   prove tie.teams.size > 1
+  prove keeps_separations(places[index].trail, tie.trail)
   prove leads_to(procedure, season, tie.trail, tie.teams)
   prove is_at(next_after(procedure, tie.trail, tie.teams.size), position)
   step = procedure.step(position) else return [Place { ..tie, status: :out_of_steps }]
@@ -175,6 +192,10 @@ pub fn seed(procedure: Procedure, season: Season) -> List<Place> {
   claim has_each_team_once(result, season)
   claim respects_records(result, season)
 
+  // No winner is picked: a place is above another only by percentage, or by a step that it went
+  // through.
+  claim has_reasons(result, season)
+
   // Each place was reached by running the procedure, as far as it could go.
   claim every own in result { follows_procedure(procedure, season, own) }
   claim every own in result { own.status is not :due(_) }
@@ -187,9 +208,11 @@ pub fn seed(procedure: Procedure, season: Season) -> List<Place> {
     // A step only shares out the teams of one place, within that place's own seeds.
     invariant has_each_team_once(places, season)
     invariant respects_records(places, season)
+    invariant has_reasons(places, season)
     invariant every own in places { follows_procedure(procedure, season, own) }
 
     replacements = take_step(procedure, season, places, index, position)
+    proof reasons_stand(season, places, index, replacements)
     places = places[..index] + replacements + places[index + 1..]
   }
 

@@ -120,3 +120,72 @@ pub spec fn follows_procedure(procedure: Procedure, season: Season, own: Place) 
   opaque
   leads_to(procedure, season, own.trail, own.teams) and has_true_status(procedure, own)
 }
+
+pub spec fn is_within(teams: [Team], group: [Team]) -> Bool {
+  every team in teams { group.has(team) }
+}
+
+// The turn put all of `higher` in one group, and all of `lower` in a later one.
+pub spec fn puts_above(turn: Turn, higher: [Team], lower: [Team]) -> Bool {
+  opaque
+  :separated(parts) = turn.finding.verdict else return false
+  any below in 0..parts.size {
+    any above in 0..below {
+      is_within(higher, parts[above]) and is_within(lower, parts[below])
+    }
+  }
+}
+
+// The conference percentage, or a step in the place's own reasoning, puts it above these teams.
+pub spec fn has_reason(season: Season, own: Place, lower: [Team]) -> Bool {
+  opaque
+  own.trail.any(turn => puts_above(turn, own.teams, lower)) or every one in own.teams {
+    every other in lower { finishes_above(season, one, other) }
+  }
+}
+
+pub spec fn has_reasons(places: [Place], season: Season) -> Bool {
+  every lower in 0..places.size {
+    every higher in 0..lower { has_reason(season, places[higher], places[lower].teams) }
+  }
+}
+
+// A reason still stands when either side is split further.
+proof fn reason_stands(season: Season, own: Place, lower: [Team], smaller: Place, fewer: [Team]) {
+  require has_reason(season, own, lower)
+  require is_within(smaller.teams, own.teams) and is_within(fewer, lower)
+  require keeps_separations(own.trail, smaller.trail)
+  claim has_reason(season, smaller, fewer)
+
+  if own.trail.find_where(turn => puts_above(turn, own.teams, lower)) is some(at) {
+    prove puts_above(smaller.trail[at], smaller.teams, fewer)
+  }
+}
+
+pub spec fn keeps_separations(trail: [Turn], longer: [Turn]) -> Bool {
+  every at, turn in trail {
+    if turn.finding.verdict is :separated(_) { at < longer.size and identical(longer[at], turn) }
+  }
+}
+
+pub proof fn reasons_stand(season: Season, places: [Place], index: Size, replacements: [Place]) {
+  require index < places.size and has_reasons(places, season) and has_reasons(replacements, season)
+  require every own in replacements {
+    is_within(own.teams, places[index].teams) and keeps_separations(places[index].trail, own.trail)
+  }
+
+  claim has_reasons(places[..index] + replacements + places[index + 1..], season)
+
+  tie = places[index]
+  prove every higher in 0..index {
+    every own in replacements { has_reason(season, places[higher], own.teams) }
+  } by {
+    reason_stands(season, places[higher], tie.teams, places[higher], own.teams)
+  }
+
+  prove every lower in index + 1..places.size {
+    every own in replacements { has_reason(season, own, places[lower].teams) }
+  } by {
+    reason_stands(season, tie, places[lower].teams, own, places[lower].teams)
+  }
+}

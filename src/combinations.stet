@@ -18,11 +18,61 @@ pub fn parse_code(text: Str) -> List<Pick>? {
   picks
 }
 
+// A combination's place in the list, from 0. Its code is read as a binary number, where B is 1.
+pub spec fn number(picks: [Pick]) -> Int {
+  claim 0 <= result < 1 << picks.size
+
+  last = picks.last() else return 0
+  2 * number(picks[..picks.size - 1]) + if last is :second { 1 } else { 0 }
+}
+
+proof fn first_and_last(picks: [Pick]) {
+  claim if every pick in picks { pick is :first } { number(picks) == 0 }
+  claim if every pick in picks { pick is :second } { number(picks) == (1 << picks.size) - 1 }
+
+  if picks.size > 0 { first_and_last(picks[..picks.size - 1]) }
+}
+
+proof fn carrying_adds_one(earlier: [Pick], later: [Pick], at: Int) {
+  require 0 <= at < earlier.size and later.size == earlier.size
+  require earlier[..at] == later[..at] and earlier[at] is :first and later[at] is :second
+  require every index in at + 1..earlier.size {
+    earlier[index] is :second and later[index] is :first
+  }
+
+  claim number(later) == number(earlier) + 1
+
+  last = earlier.size - 1
+  if at < last { carrying_adds_one(earlier[..last], later[..last], at) }
+}
+
+pub fn first(game_count: Size) -> List<Pick> {
+  claim result.size == game_count and number(result) == 0
+
+  picks = List.filled(game_count, Pick.first)
+  proof first_and_last(picks)
+  picks
+}
+
 // Moves on to the next combination, by counting in binary. Returns false if this was the last.
-fn advance(edit picks: List<Pick>) -> Bool {
+pub fn advance(edit picks: List<Pick>) -> Bool {
+  claim picks.size == (old picks).size
+  claim if result {
+    number(picks) == number(old picks) + 1
+  } else {
+    number(old picks) + 1 == 1 << picks.size
+  }
+
+  proof first_and_last(picks)
   for index in reverse 0..picks.size {
+    invariant picks.size == (old picks).size and picks[..index] == (old picks)[..index]
+    invariant every done in index..picks.size {
+      (old picks)[done] is :second and picks[done] is :first
+    }
+
     if picks[index] is :first {
       picks[index] = :second
+      proof carrying_adds_one(old picks, picks, index)
       return true
     }
 
@@ -32,14 +82,6 @@ fn advance(edit picks: List<Pick>) -> Bool {
   false
 }
 
-pub fn for_each<E>(game_count: Size, visit: fn([Pick]) fails E) {
-  var picks = List.filled(game_count, Pick.first)
-  loop {
-    visit(picks)
-    if not advance(edit picks) { return }
-  }
-}
-
 pub fn Pick.game(self, fixture: Fixture) -> Game {
   match self {
     :first => Game { winner: fixture.first, loser: fixture.second }
@@ -47,9 +89,30 @@ pub fn Pick.game(self, fixture: Fixture) -> Game {
   }
 }
 
+// Each game left has been won by the team that was picked, and nothing else has changed.
+pub spec fn is_ending(ended: Season, season: Season, picks: [Pick]) -> Bool {
+  ended.names == season.names
+    and ended.rankings == season.rankings
+    and ended.remaining.size == 0
+    and picks.size == season.remaining.size
+    and ended.played.size == season.played.size + picks.size
+    and season.played.is_prefix_of(ended.played)
+    and every index, fixture in season.remaining {
+      game = ended.played[season.played.size + index]
+      sides = if picks[index] is :first {
+        (game.winner, game.loser)
+      } else {
+        (game.loser, game.winner)
+      }
+
+      sides == (fixture.first, fixture.second)
+    }
+}
+
 // Returns the season as it would end with these picks.
 pub fn played_out(season: Season, picks: [Pick]) -> Season {
   require picks.size == season.remaining.size
+  claim is_ending(result, season, picks)
 
   games = List.filled_by(picks.size, index => picks[index].game(season.remaining[index]))
   Season { ..season, played: season.played + games, remaining: [] }

@@ -1,6 +1,6 @@
 fn all_codes(game_count: Size) -> List<Text> {
-  var codes = List<Text>()
-  for_each(game_count, picks => codes.push(code(picks)))
+  var picks = first(game_count), codes: List<Text> = [code(picks)]
+  while advance(edit picks) { codes.push(code(picks)) }
   codes
 }
 

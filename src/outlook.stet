@@ -1,6 +1,6 @@
 // The report on the remaining games: the seeding for each combination of winners.
 import unicode
-import ./combinations { Pick, played_out }
+import ./combinations { Pick, is_ending, number, played_out }
 import ./place { Place, first_seed, waiting_circle }
 import ./procedure { Procedure }
 import ./season { Game, Season }
@@ -56,9 +56,21 @@ fn tally_table(season: Season, tallies: [Tally]) -> Text {
 
 // Passes the report on a combination at a time, since its length doubles with each game.
 pub fn write<E>(procedure: Procedure, season: Season, add: fn([u8]) fails E) {
+  // Each combination of winners is seeded once, in order, on the whole season as it would end.
+  claim before seeding.seed(rules, ended) {
+    rules == procedure and any due: List<Pick> {
+      number(due) == seeding.seed.calls.size and is_ending(ended, season, due)
+    }
+  }
+
+  claim if succeeds { seeding.seed.calls.size == 1 << season.remaining.size }
+
   add("Games left\n\n{fixture_table(season)}\nSeeding for each combination of winners\n")
   var tallies = List.filled(season.names.size, Tally())
-  combinations.for_each(season.remaining.size, picks => {
+  var picks = combinations.first(season.remaining.size)
+  loop {
+    invariant picks.size == season.remaining.size and number(picks) == seeding.seed.calls.size
+
     places = seeding.seed(procedure, played_out(season, picks))
     order = List.filled_by(places.size, index => place_text(season, places, index))
     add("\n{picks_text(season, picks)}\n  {order.join(", ")}\n")
@@ -68,7 +80,9 @@ pub fn write<E>(procedure: Procedure, season: Season, add: fn([u8]) fails E) {
         tallies[team].increment((first_seed(places, index), own.teams.size))
       }
     }
-  })
+
+    if not combinations.advance(edit picks) { break }
+  }
 
   add("\nPossible seeds (and in how many combinations)\n\n{tally_table(season, tallies)}")
 }

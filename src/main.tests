@@ -171,6 +171,8 @@ test "bad input is refused, with its file and line" with scenarios {
     expect run_command("p x") == refused("x: no such file or folder")
     expect run_command("r p").stderr.starts_with("tiebreak: r:1: expected a heading")
     expect run_command("p").exit_code == 2
+    write_file("empty", "")
+    expect run_command("empty r") == refused("empty: the procedure is empty")
   })
 }
 

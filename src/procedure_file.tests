@@ -61,3 +61,21 @@ test "a wrong instruction is refused" {
     .starts_with("4: this would never apply")
   expect refusal("\twhen a team separates, go on").contains("tabs and spaces")
 }
+
+test "a deeper line is refused too, if it doesn't begin with its step's indentation" {
+  expect refusal("\t\t\twhen a team separates, go on").contains("tabs and spaces")
+}
+
+test "every word is read in any case" {
+  section = parse("""
+    FOR ANY TIE:
+      1. RANKING Draw
+         WHEN 2 TEAMS REMAIN, START OVER
+      WHEN A TEAM SEPARATES, REPEAT THIS STEP
+    """).sections[0]
+
+  expect section.steps.map(step => step.test) == [:ranking("Draw")]
+  expect section.steps[0].instructions
+    == [Instruction { remaining: :exactly(2), action: :start_over }]
+  expect section.instructions == [Instruction { remaining: :at_least(2), action: :repeat_step }]
+}

@@ -50,3 +50,26 @@ test "a wrong ranking is refused" {
   expect refusal("ranking NET: Ash\nranking net: Elm") == "the ranking net is given twice"
   expect refusal("ranking : Ash").starts_with("a line with a colon")
 }
+
+test "rankings with names that are alike are kept apart" {
+  season = parse("teams: Ash, Elm\nranking Draw 1: Ash, Elm\nranking Draw 2: Elm, Ash")
+  expect season.ranking("Draw 1")?.teams == [0, 1]
+  expect season.ranking("Draw 2")?.teams == [1, 0]
+  expect season.ranking("Draw") is none
+}
+
+test "a name with an accent is one team, in any case and however it's encoded" {
+  expect refusal("teams: San Jos\u{e9}, {each("SAN JOS\u{c9}", "San Jose\u{301}")}")
+    .ends_with("is listed twice")
+  season = parse("teams: Ash, San Jos\u{e9}\nSAN JOSE\u{301} beat Ash")
+  expect season.played == [Game { winner: 1, loser: 0 }]
+}
+
+test "the file's own words are only read in lower case" {
+  for line in ["Teams: Oak", "Ranking NET: Ash", "Ash BEAT Elm", "Ash VS Elm"] {
+    expect refusal(line) != "accepted"
+  }
+
+  expect parse("teams: Beat Poets, Elm\nElm beat Beat Poets").played
+    == [Game { winner: 1, loser: 0 }]
+}

@@ -30,6 +30,12 @@ expect_text out 'No winner is picked.'
 expect_exit 2 "$PROGRAM" procedure missing
 expect_text err 'no such file or folder'
 
+# A report that couldn't be written mustn't pass for a seeding.
+if [ -c /dev/full ]; then
+  expect_exit 3 sh -c '"$PROGRAM" procedure results > /dev/full'
+  expect_text err 'the output is incomplete'
+fi
+
 expect_exit 0 "$PROGRAM" --help
 expect_text out usage
 

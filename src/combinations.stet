@@ -26,13 +26,6 @@ pub spec fn number(picks: [Pick]) -> Int {
   2 * number(picks[..picks.size - 1]) + if last is :second { 1 } else { 0 }
 }
 
-proof fn first_and_last(picks: [Pick]) {
-  claim if every pick in picks { pick is :first } { number(picks) == 0 }
-  claim if every pick in picks { pick is :second } { number(picks) == (1 << picks.size) - 1 }
-
-  if picks.size > 0 { first_and_last(picks[..picks.size - 1]) }
-}
-
 proof fn carrying_adds_one(earlier: [Pick], later: [Pick], at: Int) {
   require 0 <= at < earlier.size and later.size == earlier.size
   require earlier[..at] == later[..at] and earlier[at] is :first and later[at] is :second
@@ -49,9 +42,7 @@ proof fn carrying_adds_one(earlier: [Pick], later: [Pick], at: Int) {
 pub fn first(game_count: Size) -> List<Pick> {
   claim result.size == game_count and number(result) == 0
 
-  picks = List.filled(game_count, Pick.first)
-  proof first_and_last(picks)
-  picks
+  List.filled(game_count, Pick.first)
 }
 
 // Moves on to the next combination, by counting in binary. Returns false if this was the last.
@@ -63,13 +54,7 @@ pub fn advance(edit picks: List<Pick>) -> Bool {
     number(old picks) + 1 == 1 << picks.size
   }
 
-  proof first_and_last(picks)
   for index in reverse 0..picks.size {
-    invariant picks.size == (old picks).size and picks[..index] == (old picks)[..index]
-    invariant every done in index..picks.size {
-      (old picks)[done] is :second and picks[done] is :first
-    }
-
     if picks[index] is :first {
       picks[index] = :second
       proof carrying_adds_one(old picks, picks, index)

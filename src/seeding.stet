@@ -205,9 +205,13 @@ pub fn seed(procedure: Procedure, season: Season) -> List<Place> {
 
   var places = by_conference_record(procedure, season)
   while next_tie(places) is some((index, position)) {
-    // A step only shares out the teams of one place, within that place's own seeds.
+    // A step only shares out the teams of one place.
     invariant has_each_team_once(places, season)
+
+    // It keeps them within that place's own seeds.
     invariant respects_records(places, season)
+
+    // It adds a turn to their trails, which is the reason for any new order among them.
     invariant has_reasons(places, season)
     invariant every own in places { follows_procedure(procedure, season, own) }
 

@@ -6,8 +6,8 @@ import ./place { Place, Status, Turn, first_seed }
 import ./procedure { Position, Procedure }
 import ./season { Season, finishes_above }
 import ./trails {
-  follows_procedure, has_reasons, keeps_separations, reasons_stand, is_at, is_true_turn,
-  is_whole_tier, leads_to, next_after,
+  follows_procedure, has_reasons, is_at, is_true_turn, is_whole_tier, keeps_separations, leads_to,
+  next_after, reasons_stand,
 }
 
 pub spec fn times_placed(places: [Place], team: Team) -> Int {
@@ -131,10 +131,16 @@ fn take_step(
   index: Size,
   position: Position,
 ) -> List<Place> {
-  proved require index < places.size and follows_procedure(procedure, season, places[index])
-  proved require places[index].status is :due(at) | :waiting(at, _) and at == position
-  claim every own in result { follows_procedure(procedure, season, own) }
-  claim every own in result { keeps_separations(places[index].trail, own.trail) }
+  spec is_ready = follows_procedure(procedure, season, places[index])
+    and places[index].status is :due(at) | :waiting(at, _)
+    and at == position
+  claim if is_ready {
+    every own in result {
+      follows_procedure(procedure, season, own)
+        and keeps_separations(places[index].trail, own.trail)
+    }
+  }
+
   claim has_reasons(result, season)
   claim every team: Team {
     times_placed(result, team) == places[index].teams.count_of(team)
@@ -145,10 +151,13 @@ fn take_step(
   }
 
   tie = resumed(places[index])
-  prove tie.teams.size > 1
-  prove keeps_separations(places[index].trail, tie.trail)
-  prove leads_to(procedure, season, tie.trail, tie.teams)
-  prove is_at(next_after(procedure, tie.trail, tie.teams.size), position)
+  prove if is_ready {
+    tie.teams.size > 1
+      and keeps_separations(places[index].trail, tie.trail)
+      and leads_to(procedure, season, tie.trail, tie.teams)
+      and is_at(next_after(procedure, tie.trail, tie.teams.size), position)
+  }
+
   step = procedure.step(position) else return [Place { ..tie, status: :out_of_steps }]
   finding = compare.run(step.test, season, places, index)
   turn = Turn {
@@ -159,10 +168,12 @@ fn take_step(
   }
 
   prove is_true_turn(procedure, season, position, tie.teams, turn.finding)
-  prove if turn.finding.verdict is :separated(parts) {
-    every teams in parts { leads_to(procedure, season, tie.trail + [turn], teams) }
-  } else {
-    leads_to(procedure, season, tie.trail + [turn], tie.teams)
+  prove if is_ready {
+    if turn.finding.verdict is :separated(parts) {
+      every teams in parts { leads_to(procedure, season, tie.trail + [turn], teams) }
+    } else {
+      leads_to(procedure, season, tie.trail + [turn], tie.teams)
+    }
   }
 
   status: Status = match turn.finding.verdict {

@@ -31,5 +31,8 @@
   above it and one below it.
 - Sections that overlap, misnumbered steps and an instruction that an earlier one of the same step
   or section covers are refused.
+- Ties are worked from the highest down. A step that had to wait is told once, as it last ran.
+- If a tie has several circles of wins, any one of them may be shown.
+- Possible seeds are listed with the teams that can finish highest first.
 - With games left, the first table is the seeding from the games played so far. An open tie in the
   list of combinations doesn't change the exit code.

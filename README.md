@@ -83,14 +83,38 @@ steps, lacks a ranking, or waits on some other open tie.
 
 ## What's proved, and what's tested
 
-Proved, for every procedure and season on which the seeding finishes:
-- Every team is in the seeding exactly once.
+Proved of the seeding, for every procedure and season on which it finishes:
+- Every team is in it exactly once.
 - No team is placed below, or left tied with, one that has a worse conference percentage.
-- When the record among tied teams splits a tie, one team goes above another if and only if it has
-  the better exact percentage in games against the teams still in that tie.
+- No winner is picked. A team is above another only if it has the better conference percentage, or
+  one of the steps that it went through separated the two.
+- Each tie begins as all the teams with one percentage, and runs the steps in the order that the
+  procedure directs, with its instructions. Each step is run on exactly the teams still tied.
+- A tie is left open only if it has no section, has run out of steps or lacks a ranking, or if a
+  test of opponents says that it has to wait on a group that's still whole.
+- The record among tied teams counts all the games among those teams, and no others. It's skipped
+  only if one of them has no such game, or they haven't met as the step asks. Otherwise a better
+  exact percentage goes higher, and teams stay tied if and only if their fractions are equal.
+- A test of opponents splits a tie only by the exact records against opponents that it looked at,
+  and never against the records with any others that it looked at. It leaves the tie level only if
+  none of them separates it. Choosing those opponents, and when to wait, is only tested.
+- A ranking that has all the tied teams orders them as it lists them, and any other stops the tie.
+  Finding the ranking by its name is only tested.
 
-Only tested:
-- The other tests, when a test is skipped, starting over, waiting, leaving ties open, and that a
-  seeding always finishes. These are compared with an independent model on 10,000 random conferences.
+Proved of the list, unless the output fails: each combination of winners is seeded once, by the same
+procedure, with the season's games and rankings and those winners. Printing it is only tested.
+
+The proofs begin after the files are read, and end before anything is put into words.
+src/verdicts.stet and src/trails.stet define the terms that the claims of `seeding.seed` use.
+
+Only tested, against a model that shares no code with the program:
+- Every line of the table and the reasoning, on 12,000 random conferences of up to 14 teams with
+  random procedures. That covers the choice of opponents, waiting, which open ties are circular
+  (in circles of two to four ties), and that a seeding finishes.
 - That neither names nor the order of the results file decide a seed. Both are shuffled in those runs.
-- Reading the files, the printed reports, and listing each combination once with its seeding.
+- The printed list, the possible seeds, `--explain` for every combination, and the exit code, on 300
+  conferences with up to 4 games left. The list is also compared with 10 and 11 games left.
+
+Refusing bad files, the layout of the tables and the exit code for lost output are tested on fixed
+cases. A few things are checked at run time, and would end the program with a panic: some indexes
+and sums, and lookups such as finding the tie that another waits on.

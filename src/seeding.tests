@@ -34,6 +34,11 @@ test "the rest of a tie goes on, unless it's told to go back" {
   expect order("{one_step}\nwhen 3 or more teams remain, {action}", three_way_tie) == "D C AB E"
 }
 
+test "an instruction that's indented with no-break spaces is only for its own step" {
+  procedure = "{one_step}\n2. ranking Draw\n\u{a0}\u{a0}when a team separates, start over"
+  expect order(procedure, three_way_tie) == "D C AB E"
+}
+
 test "a later step counts only the games of the teams that are still tied" {
   expect order("{one_step}\n2. {among}", three_way_tie) == "D C B A E"
 }

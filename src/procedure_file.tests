@@ -1,3 +1,4 @@
+import unicode
 import ./procedure { Position }
 
 test "a tie starts in the section for its size" {
@@ -78,4 +79,47 @@ test "every word is read in any case" {
   expect section.steps[0].instructions
     == [Instruction { remaining: :exactly(2), action: :start_over }]
   expect section.instructions == [Instruction { remaining: :at_least(2), action: :repeat_step }]
+}
+
+// Says whose the instruction is, when it and its step are indented in these ways.
+fn owner(step_indentation: Str, indentation: Str) -> Text {
+  step = "{step_indentation}1. ranking Draw"
+  parsed = parse("for any tie:\n{step}\n{indentation}when a team separates, go on") catch mistake {
+    expect mistake.line_number == 3 and mistake.message.contains("tabs and spaces")
+    return "refused"
+  }
+
+  if parsed.sections[0].instructions.is_empty() { "step" } else { "section" }
+}
+
+const one_column = " \u{a0}"
+
+// The tab, and all of Unicode's spaces.
+fn blanks() -> List<Char> {
+  List
+    .filled_by(0x10000, code => u32(code))
+    .filter_map(code => Char.of(code))
+    .filter(character => character == '\t' or unicode.category(character) is :space_separator)
+}
+
+test "an instruction is its step's just when it's deeper, whatever blank indents the file" {
+  for blank in blanks() {
+    for step_depth in 0..3 {
+      for depth in 0..3 {
+        expect owner("{blank}".repeat(step_depth), "{blank}".repeat(depth))
+          == if depth > step_depth { "step" } else { "section" }
+      }
+    }
+  }
+}
+
+test "two kinds of blank can be mixed only if both are one column wide" {
+  all = blanks()
+  for one in all {
+    for other in all.filter(blank => blank != one) {
+      is_clear = one_column.contains("{one}") and one_column.contains("{other}")
+      expect owner("{one}", "{other}{one}") == if is_clear { "step" } else { "refused" }
+      expect owner("{one}{other}", "{other}{one}") == if is_clear { "section" } else { "refused" }
+    }
+  }
 }

@@ -31,6 +31,8 @@
   above it and one below it.
 - Sections that overlap, misnumbered steps and an instruction that an earlier one of the same step
   or section covers are refused.
+- Any Unicode space can indent a line, and a no-break space counts as a plain one. An instruction is
+  refused if its depth under its step would depend on the width of a tab or of another kind of space.
 - Ties are worked from the highest down. A step that had to wait is told once, as it last ran.
 - If a tie has several circles of wins, any one of them may be shown.
 - Possible seeds are listed with the teams that can finish highest first.

@@ -78,7 +78,7 @@ fn parse_step(line: Line, number: Int) -> Step {
 
 fn begins_with(line: Line, word: Str) -> Bool { line.text.cut(' ').0.equals_no_case_ascii(word) }
 
-// A tab has no fixed width, so a line is refused if its depth would depend on that.
+// A tab or an em space has no fixed width, so a line is refused if its depth would depend on that.
 fn is_indented_under(line: Line, step_line: Line) -> Bool {
   if step_line.indentation.starts_with(line.indentation) { return false }
   if line.indentation.starts_with(step_line.indentation) { return true }

@@ -1,6 +1,8 @@
 // What the procedure file and the results file have in common: lines, comments and errors.
 import unicode
 
+const no_break_space = "\u{a0}"
+
 pub data Mistake { line_number: Int?, message: Text }
 
 // A line without its comment, and with one space between words.
@@ -13,9 +15,10 @@ pub fn lines(file: Str) -> List<Line> {
   var found = List<Line>()
   for index, written in file.lines() {
     (content, _) = written.cut('#')
+    (blanks, _) = unicode.split_prefix_where(content, character => character.is_space())
     line = Line {
       number: index + 1,
-      indentation: content.trim_suffix(content.trim_start()),
+      indentation: blanks.replace(no_break_space, " "),
       text: unicode.words(content).join(" "),
     }
 

@@ -13,6 +13,11 @@ test "each way to write a game is read" {
   expect season.remaining == [Fixture { first: 1, second: 0 }]
 }
 
+test "a line may end with a carriage return alone, or with a line separator" {
+  expect parse("teams: Ash, Elm\n# Saturday\u{2028}Elm beat Ash").played.size == 1
+  expect parse("teams: Ash, Elm\rAsh 70, Elm 60\r").names == ["Ash", "Elm"]
+}
+
 fn refusal(line: Str) -> Text {
   _ = parse("teams: Ash, Elm\n{line}") catch mistake {
     expect mistake.line_number == 1 + line.lines().size

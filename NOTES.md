@@ -31,6 +31,7 @@
   above it and one below it.
 - Sections that overlap, misnumbered steps and an instruction that an earlier one of the same step
   or section covers are refused.
+- Any of Unicode's line breaks ends a line and its comment. Messages number lines by LF, CR LF and CR.
 - Any Unicode space can indent a line, and a no-break space counts as a plain one. An instruction is
   refused if its depth under its step would depend on the width of a tab or of another kind of space.
 - Ties are worked from the highest down. A step that had to wait is told once, as it last ran.

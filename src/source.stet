@@ -10,24 +10,36 @@ pub data Line { number: Int, indentation: Text, text: Text }
 
 pub fn Line.mistake(self, message: Str) -> Mistake { Mistake { line_number: @number, message } }
 
+fn read_line(number: Int, written: Str) -> Line {
+  (content, _) = written.cut('#')
+  (blanks, _) = unicode.split_prefix_where(content, character => character.is_space())
+  line = Line {
+    number,
+    indentation: blanks.replace(no_break_space, " "),
+    text: unicode.words(content).join(" "),
+  }
+
+  // Names from the files are printed, so they mustn't be able to control the terminal.
+  if line.text.char_list().any(character => character.is_unsafe_to_print()) {
+    fail line.mistake("this line has a control character")
+  }
+
+  line
+}
+
+// Text that's pasted from a document can hold these. They end a line, but editors don't count them.
+fn is_unnumbered_break(character: Char) -> Bool {
+  character is '\u{b}' | '\u{c}' | '\u{85}' | '\u{2028}' | '\u{2029}'
+}
+
 // Returns the lines that say something.
 pub fn lines(file: Str) -> List<Line> {
   var found = List<Line>()
-  for index, written in file.lines() {
-    (content, _) = written.cut('#')
-    (blanks, _) = unicode.split_prefix_where(content, character => character.is_space())
-    line = Line {
-      number: index + 1,
-      indentation: blanks.replace(no_break_space, " "),
-      text: unicode.words(content).join(" "),
+  for index, numbered in file.replace("\r\n", "\n").replace("\r", "\n").lines() {
+    for written in unicode.split_where(numbered, is_unnumbered_break) {
+      line = read_line(index + 1, written)
+      if not line.text.is_empty() { found.push(line) }
     }
-
-    // Names from the files are printed, so they mustn't be able to control the terminal.
-    if line.text.char_list().any(character => character.is_unsafe_to_print()) {
-      fail line.mistake("this line has a control character")
-    }
-
-    if not line.text.is_empty() { found.push(line) }
   }
 
   found

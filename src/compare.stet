@@ -5,8 +5,9 @@ import ./place { Evidence, Finding, Place, Records, Verdict }
 import ./procedure { Meetings, Reach, Test, TiedOpponents }
 import ./season { Season, is_better }
 import ./verdicts {
-  agrees_with_all, are_level, follows_one, has_met_later, is_by_opponents, is_by_ranking,
-  is_by_record_among, is_by_records, is_right, keeps_teams, ranks_above, schedule_allows,
+  agrees_with_all, are_level, follows_one, has_met_later, holds_in_any_order, is_by_opponents,
+  is_by_ranking, is_by_record_among, is_by_records, is_certain, is_right, keeps_teams,
+  none_separates, ranks_above, schedule_allows,
 }
 
 fn records_against(season: Season, teams: [Team], opponents: [Team]) -> Records {
@@ -114,6 +115,10 @@ fn against_together(season: Season, teams: [Team], opponents: Group) -> Finding 
 fn against_in_any_order(season: Season, teams: [Team], opponents: Group) -> Finding {
   claim keeps_teams(result.verdict, teams)
   claim is_by_opponents(result, season, teams)
+  claim if result.verdict is :level { none_separates(season, teams, opponents) }
+  claim if result.verdict is :separated(_) {
+    holds_in_any_order(result.verdict, season, teams, opponents)
+  }
 
   findings = opponents.map(opponent => against_together(season, teams, [opponent]))
   var evidence = findings.flat_map(finding => finding.evidence)
@@ -148,6 +153,7 @@ fn walk(
 ) -> Finding {
   claim keeps_teams(result.verdict, places[index].teams)
   claim is_by_opponents(result, season, places[index].teams)
+  claim if tied is :in_seed_order { is_certain(result.verdict, season, places, index, reach) }
 
   teams = places[index].teams
   var stops = opponent_groups(places[..index], tied)
@@ -157,8 +163,11 @@ fn walk(
   }
 
   var evidence = List<Evidence>()
-  for opponents in stops {
+  for passed, opponents in stops {
     invariant agrees_with_all(:level, evidence, season, teams)
+    invariant if tied is :in_seed_order {
+      every stop in 0..passed { none_separates(season, teams, stops[stop]) }
+    }
 
     finding = match tied {
       :in_seed_order => against_in_any_order(season, teams, opponents)
@@ -198,6 +207,11 @@ fn by_ranking(season: Season, teams: [Team], name: Str) -> Finding {
 pub fn run(test: Test, season: Season, places: [Place], index: Size) -> Finding {
   claim keeps_teams(result.verdict, places[index].teams)
   claim is_right(result, test, season, places[index].teams)
+
+  // No tie is broken by guessing how another one will end.
+  claim if test is :walk(reach, :in_seed_order) {
+    is_certain(result.verdict, season, places, index, reach)
+  }
 
   teams = places[index].teams
   match test {

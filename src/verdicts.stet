@@ -1,7 +1,7 @@
 // What each test has to conclude about a tie. Only claims use this, so none of it is built.
 import ./groups { Group, Team, appearances }
-import ./place { Evidence, Finding, Verdict }
-import ./procedure { Meetings, Test }
+import ./place { Evidence, Finding, Place, Verdict }
+import ./procedure { Meetings, Reach, Test }
 import ./season { Record, Season, is_better }
 
 // A separation shares out just these teams, into at least two groups.
@@ -130,6 +130,52 @@ pub spec fn is_by_opponents(finding: Finding, season: Season, teams: [Team]) -> 
     :level => agrees_with_all(verdict, evidence, season, teams)
     :separated(_) => agrees_with_all(verdict, evidence, season, teams)
       and follows_one(verdict, evidence, season, teams)
+    :needs_order(_) => true
+    :needs_ranking(_, _) => false
+  }
+}
+
+pub spec fn none_separates(season: Season, teams: [Team], opponents: [Team]) -> Bool {
+  every opponent in opponents { are_level(season, teams, [opponent]) }
+}
+
+// One of these opponents gives the verdict, and none that might come before it gives another.
+pub spec fn holds_in_any_order(
+  verdict: Verdict,
+  season: Season,
+  teams: [Team],
+  opponents: [Team],
+) -> Bool {
+  (any opponent in opponents { is_by_records(verdict, season, teams, [opponent]) })
+    and every opponent in opponents {
+      are_level(season, teams, [opponent]) or is_by_records(verdict, season, teams, [opponent])
+    }
+}
+
+pub spec fn reaches(reach: Reach, index: Int, at: Int) -> Bool {
+  at < index or (at > index and reach is :other_teams)
+}
+
+// Going down the standings gives this verdict for the tie at `index`, however the other ties end.
+pub spec fn is_certain(
+  verdict: Verdict,
+  season: Season,
+  places: [Place],
+  index: Int,
+  reach: Reach,
+) -> Bool {
+  tie = places.get(index) else return false
+  match verdict {
+    :level => every at, other in places {
+      if reaches(reach, index, at) { none_separates(season, tie.teams, other.teams) }
+    }
+    :separated(_) => any at in 0..places.size {
+      reaches(reach, index, at)
+        and holds_in_any_order(verdict, season, tie.teams, places[at].teams)
+        and every above in 0..at {
+          above == index or none_separates(season, tie.teams, places[above].teams)
+        }
+    }
     :needs_order(_) => true
     :needs_ranking(_, _) => false
   }

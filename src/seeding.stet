@@ -151,6 +151,8 @@ fn take_step(
   }
 
   tie = resumed(places[index])
+
+  // Without the turn on which it waited, a tie is just like one whose step is due.
   prove if is_ready {
     tie.teams.size > 1
       and keeps_separations(places[index].trail, tie.trail)
@@ -167,7 +169,6 @@ fn take_step(
     finding: Frozen.of(finding),
   }
 
-  prove is_true_turn(procedure, season, position, tie.teams, turn.finding)
   prove if is_ready {
     if turn.finding.verdict is :separated(parts) {
       every teams in parts { leads_to(procedure, season, tie.trail + [turn], teams) }

@@ -9,6 +9,17 @@
   full last round of 20 teams. `--max-games` changes that.
 - **Is a team that has just left a tie a "higher finisher" for the rest of it?** Yes, if it left
   upward.
+- **Does "when a team separates" cover four teams that split into two pairs?** It's taken to, so
+  both pairs follow it. The alternative is that one team has to come out alone.
+- **Should a tie wait if it would end the same either way?** It does. Say that two opponents are
+  tied, and one puts A above B and C while the other puts A and B above C. Repeating the step gives
+  A, B, C in either order, but the step's own answer differs, so all three wait.
+- **Should `#` before a digit begin a comment?** It does. So `#5 Ash 71, Elm 64`, with a poll rank,
+  is dropped without a word, and `PS #1` and `PS #2` can be read as one team, `PS`. The alternative
+  is to refuse such lines, and with them comments such as `#1 seed gets a bye`.
+- **Should a game that's entered twice be noticed?** It isn't, since teams meet more than once. A
+  pasted duplicate, or a `vs` line that's left in after its result is added, counts as another game.
+  A warning when teams have unequal numbers of games would catch most of these.
 
 ## Rules that must always hold
 1. Every team is in the seeding exactly once.
@@ -21,10 +32,12 @@
 
 ## Other rules
 - A team with no conference games has a percentage of 0, so it ties with winless teams.
-- Teams that are level are printed in alphabetical order, which decides nothing.
+- Teams that are level are printed in alphabetical order, with accented letters after Z. That order
+  decides nothing.
 - Team and ranking names match in any case, and so do a procedure's words. In the results file,
   `teams:`, `ranking`, `beat` and `vs` are in lower case.
-- A team's name can't have a comma, a colon, a `#`, or the word `beat` or `vs`.
+- A team's name can't have a comma, a colon, a `#`, or the word `beat` or `vs` in lower case. So a
+  name such as Atlanta Beat needs a capital in that word in its games too.
 - A game that's written twice counts twice. A score only says who won, and a level one is refused.
 - A ranking has to list every team of a tie. Otherwise the tie stops there, and tries no later step.
 - When ties are taken together, teams that have left the tie being broken count as one opponent

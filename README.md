@@ -74,8 +74,8 @@ for the group's new size), `repeat this step` or `go on`. One that's indented un
 that step, and is tried first. Any other is for its whole section.
 
 **When opponents are tied themselves,** the two `each` tests wait for that tie to be broken, if its
-order would change the answer. Add `, taking ties together` to count teams with the same conference
-percentage as one opponent. That form never waits, so it can't be circular.
+order would change that step's answer. Add `, taking ties together` to count teams with the same
+conference percentage as one opponent. That form never waits, so it can't be circular.
 
 **A tie that stays open** shares its seeds, and no winner is picked. It's a `CIRCULAR TEST` if it
 waits on a tie that in turn waits on it. It's an `UNBROKEN TIE` if it has no section, runs out of
@@ -86,8 +86,8 @@ steps, lacks a ranking, or waits on some other open tie.
 Proved of the seeding, for every procedure and season on which it finishes:
 - Every team is in it exactly once.
 - No team is placed below, or left tied with, one that has a worse conference percentage.
-- No winner is picked. A team is above another only if it has the better conference percentage, or
-  one of the steps that it went through separated the two.
+- A team is above another only if it has the better conference percentage, or one of the steps that
+  it went through separated the two.
 - Each tie begins as all the teams with one percentage, and runs the steps in the order that the
   procedure directs, with its instructions. Each step is run on exactly the teams still tied.
 - A tie is left open only if it has no section, has run out of steps or lacks a ranking, or if a
@@ -97,15 +97,21 @@ Proved of the seeding, for every procedure and season on which it finishes:
   exact percentage goes higher, and teams stay tied if and only if their fractions are equal.
 - A test of opponents splits a tie only by the exact records against opponents that it looked at,
   and never against the records with any others that it looked at. It leaves the tie level only if
-  none of them separates it. Choosing those opponents, and when to wait, is only tested.
+  none of them separates it.
 - A ranking that has all the tied teams orders them as it lists them, and any other stops the tie.
   Finding the ranking by its name is only tested.
+
+Proved of the two `each` tests without `taking ties together`, on the standings that they're given:
+they follow the highest opponent that separates the tie, and never guess the order of opponents who
+are tied themselves. It's only tested that they're given the right standings, that they wait no more
+than they must, and that the other tests of opponents look at the right teams.
 
 Proved of the list, unless the output fails: each combination of winners is seeded once, by the same
 procedure, with the season's games and rankings and those winners. Printing it is only tested.
 
-The proofs begin after the files are read, and end before anything is put into words.
-src/verdicts.stet and src/trails.stet define the terms that the claims of `seeding.seed` use.
+The proofs begin after the files are read, and end with the order of the teams. They don't cover the
+seed numbers, the records that the reasoning shows or the counts of possible seeds.
+src/verdicts.stet and src/trails.stet define the terms that the claims use.
 
 Only tested, against a model that shares no code with the program:
 - Every line of the table and the reasoning, on 12,000 random conferences of up to 14 teams with
@@ -115,6 +121,7 @@ Only tested, against a model that shares no code with the program:
 - The printed list, the possible seeds, `--explain` for every combination, and the exit code, on 300
   conferences with up to 4 games left. The list is also compared with 10 and 11 games left.
 
+Reading is also tested with every kind of line break, and with every kind of space as indentation.
 Refusing bad files, the layout of the tables and the exit code for lost output are tested on fixed
 cases. A few things are checked at run time, and would end the program with a panic: some indexes
 and sums, and lookups such as finding the tie that another waits on.

@@ -6,8 +6,8 @@ import ./place { Place, Status, Turn, first_seed }
 import ./procedure { Position, Procedure }
 import ./season { Season, finishes_above }
 import ./trails {
-  follows_procedure, has_reasons, is_at, is_true_turn, is_whole_tier, keeps_separations, leads_to,
-  next_after, reasons_stand,
+  follows_procedure, has_reasons, is_at, is_whole_tier, keeps_separations, leads_to, next_after,
+  reasons_stand,
 }
 
 pub spec fn times_placed(places: [Place], team: Team) -> Int {

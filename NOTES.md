@@ -1,19 +1,6 @@
 # Notes
 
 ## Open questions
-- **What is a "circular test"?** It's taken to be a test that needs the order of another tie, which
-  in turn needs the order of this one. Both ties stop there, and later steps aren't tried. A circle
-  of wins (A over B, B over C, C over A) is pointed out too, but it only leaves the teams level, so
-  they go on to the next step.
-- **How many games are "a few"?** Combinations are listed for up to 10 games left, which covers a
-  full last round of 20 teams. `--max-games` changes that.
-- **Is a team that has just left a tie a "higher finisher" for the rest of it?** Yes, if it left
-  upward.
-- **Does "when a team separates" cover four teams that split into two pairs?** It's taken to, so
-  both pairs follow it. The alternative is that one team has to come out alone.
-- **Should a tie wait if it would end the same either way?** It does. Say that two opponents are
-  tied, and one puts A above B and C while the other puts A and B above C. Repeating the step gives
-  A, B, C in either order, but the step's own answer differs, so all three wait.
 - **Should `#` before a digit begin a comment?** It does. So `#5 Ash 71, Elm 64`, with a poll rank,
   is dropped without a word, and `PS #1` and `PS #2` can be read as one team, `PS`. The alternative
   is to refuse such lines, and with them comments such as `#1 seed gets a bye`.
@@ -31,6 +18,14 @@
 7. Each combination of winners is listed once, with the seeding that those results would give.
 
 ## Other rules
+- A circular test is ties that need each other's order. They stop there, and later steps aren't
+  tried. A circle of wins (A over B, B over C, C over A) is pointed out too, but it only leaves the
+  teams level, so they go on to the next step.
+- "A few" games is 10. `--max-games` changes that.
+- A team that left a tie upward is a higher finisher for the rest of it.
+- "When a team separates" covers any split. If four teams split into two pairs, both follow it.
+- A tie waits whenever its step's own answer depends on another tie, even if it would end in the
+  same order either way.
 - A team with no conference games has a percentage of 0, so it ties with winless teams.
 - Teams that are level are printed in alphabetical order, with accented letters after Z. That order
   decides nothing.

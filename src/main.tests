@@ -176,6 +176,55 @@ test "bad input is refused, with its file and line" with scenarios {
   })
 }
 
+const head_to_head = "for any tie:\n  1. record among tied teams\n"
+
+const unclear_hash =
+  `a "#" before a digit is unclear: remove it, or put a space after it to begin a comment`
+
+test "a score with a poll rank is refused, and isn't dropped" with scenarios {
+  season = """
+    teams: Ash, Elm, Oak
+    #5 Ash 71, Elm 64
+    Ash 70, Oak 60
+    Elm 66, Oak 60
+    #5 Ash 80, Oak 61
+    Elm 75, Ash 70
+    Oak 70, Elm 62
+    """
+
+  with_files(head_to_head, season, () => {
+    expect run_command("p r") == refused("r:2: {unclear_hash}")
+  })
+}
+
+test "numbered schools are refused, and aren't merged" with scenarios {
+  with_files(head_to_head, "teams: Ash, PS #1, PS #2\nAsh beat PS #1\nAsh beat PS #2\n", () => {
+    expect run_command("p r") == refused("r:1: {unclear_hash}")
+  })
+}
+
+test "any other # begins a comment, and can switch a step off" with scenarios {
+  season = "# 1 seed gets a bye\n#note\nteams: Ash, Elm #\nElm 71, Ash 64 # the #1 seed\n"
+  stdout = """
+    Final seeding
+
+    Seed  Team  Record  Decided by
+       1  Elm      1-0  Conference record
+       2  Ash      0-1  Conference record
+
+    Seed 1: Elm (1-0)
+      No other team has a conference percentage of 1.
+
+    Seed 2: Ash (0-1)
+      No other team has a conference percentage of 0.
+
+    """
+
+  with_files("{head_to_head}#2. ranking Draw\n", season, () => {
+    expect run_command("p r") == CommandResult { stdout }
+  })
+}
+
 const two_games_left = "AB B?C C?A"
 
 test "each combination of winners is listed with its seeding" with scenarios {

@@ -3,7 +3,7 @@ import random
 import server/scenarios { CommandResult, run_command, start_command, write_file }
 import ./audit { Page }
 import ./model
-import ./samples { interlocked_ties, results, three_way_tie }
+import ./samples { interlocked_ties, results, three_way_tie, unclear_hash }
 import ./worlds { World, random_world, tangled_world }
 
 const restarting = """
@@ -177,9 +177,6 @@ test "bad input is refused, with its file and line" with scenarios {
 }
 
 const head_to_head = "for any tie:\n  1. record among tied teams\n"
-
-const unclear_hash =
-  `a "#" before a digit is unclear: remove it, or put a space after it to begin a comment`
 
 test "a score with a poll rank is refused, and isn't dropped" with scenarios {
   season = """

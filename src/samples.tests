@@ -32,3 +32,6 @@ pub const three_way_tie = "CA AC CB CB BA BA AB AD AD DA BD BD DB CD DC DC DC DE
 
 // A and B are 2-1, and C and D are 1-1. A leads B if C leads D, and C leads D if B leads A.
 pub const interlocked_ties = "AC CB BD DA AE BE"
+
+pub const unclear_hash =
+  `a "#" before a digit is unclear: remove it, or put a space after it to begin a comment`

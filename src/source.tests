@@ -1,6 +1,8 @@
 import random
 import ./procedure_file
 import ./results_file
+import ./samples { unclear_hash }
+import ./season { Season }
 import ./worlds { random_world }
 
 // These are all of Unicode's line breaks. Editors number lines by the first three.
@@ -43,4 +45,46 @@ test "lines are numbered as an editor numbers them" {
     numbers = lines("one{line_break}two\nthree").map(line => line.number)
     expect numbers == if index < 3 { [1, 2, 3] } else { [1, 1, 2] }
   }
+}
+
+type Reading = accepted(Season) | refused(Mistake)
+
+fn reading(file: Str) -> Reading {
+  Reading.accepted(results_file.parse(file)) catch mistake { Reading.refused(mistake) }
+}
+
+fn is_line_break(character: Char) -> Bool { line_breaks.has("{character}") }
+
+fn text_of(characters: [Char]) -> Text { characters.map(character => "{character}").join("") }
+
+// These include the digits' neighbors in ASCII, and digits other than 0 to 9.
+const comment_openings: List<Text> = [" 1", "\t1", "\u{a0}1", "#1", "a #1", "/", ":", "\u{ff15}"]
+
+test "anywhere in the results, a first # is refused just when a digit follows" (start: u32) {
+  var rng = random.new(start)
+  world = random_world(edit rng).with_games_left(edit rng, 2)
+  file = with_any_breaks(world.results_text(edit rng), edit rng).char_list()
+  for digit in 0..=9 {
+    at = rng.below(file.size + 1)
+    before = text_of(file[..at])
+    after = text_of(file[at..])
+    line_start = file[..at].find_last_where(is_line_break) else 0
+    line_end = at + (file[at..].find_where(is_line_break) else 0)
+    cut_short = reading("{before} {text_of(file[line_end..])}")
+
+    opening = comment_openings[rng.below(comment_openings.size)]
+    expect reading("{before}#{opening}{after}") == cut_short
+
+    line_number = 1 + before.count("\n") + before.count("\r") - before.count("\r\n")
+    unclear = Reading.refused(Mistake { line_number, message: unclear_hash })
+    is_in_comment = file[line_start..at].has('#')
+    expect reading("{before}#{digit}{after}") == if is_in_comment { cut_short } else { unclear }
+  }
+}
+
+test "in a procedure, a comment may begin with a digit" (start: u32) {
+  var rng = random.new(start)
+  rules = random_world(edit rng).procedure_text(edit rng)
+  commented = rules.replace("\n", " #{rng.below(10)}\n#{rng.below(10)}. ranking Draw\n")
+  expect procedure_file.parse(commented) == procedure_file.parse(rules)
 }

@@ -1,9 +1,6 @@
 # Notes
 
 ## Open questions
-- **Should `#` before a digit begin a comment?** It does. So `#5 Ash 71, Elm 64`, with a poll rank,
-  is dropped without a word, and `PS #1` and `PS #2` can be read as one team, `PS`. The alternative
-  is to refuse such lines, and with them comments such as `#1 seed gets a bye`.
 - **Should a game that's entered twice be noticed?** It isn't, since teams meet more than once. A
   pasted duplicate, or a `vs` line that's left in after its result is added, counts as another game.
   A warning when teams have unequal numbers of games would catch most of these.
@@ -16,6 +13,7 @@
 5. Neither the order of the file nor a team's name ever decides a seed.
 6. An unbroken tie or a circular test is reported, and no winner is picked.
 7. Each combination of winners is listed once, with the seeding that those results would give.
+8. A results file in which a `#` before a digit would hide part of a line is never seeded.
 
 ## Other rules
 - A circular test is ties that need each other's order. They stop there, and later steps aren't

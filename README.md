@@ -39,6 +39,11 @@ for bad input, and 3 if output was lost.
     Birch State vs Cedar               # a game that's still to be played
     ranking Draw: Cedar, Alder         # an outside order, best first
 
+A line is refused if its first `#` is directly followed by a digit, as in `#5 Alder 71, Cedar 64` or
+`PS #1`, since a comment there could hide a game or part of a name. Remove the `#`, or put a space
+after it to begin a comment. In the procedure file any `#` begins one, so `#2. ranking Draw` switches
+that step off.
+
 ## The procedure file
 
 Teams are first ordered by conference winning percentage. Each tie then starts at step 1 of the
@@ -122,6 +127,7 @@ Only tested, against a model that shares no code with the program:
   conferences with up to 4 games left. The list is also compared with 10 and 11 games left.
 
 Reading is also tested with every kind of line break, and with every kind of space as indentation.
-Refusing bad files, the layout of the tables and the exit code for lost output are tested on fixed
+That a `#` before a digit is refused is tested at random places in random results files. Refusing
+other bad files, the layout of the tables and the exit code for lost output are tested on fixed
 cases. A few things are checked at run time, and would end the program with a panic: some indexes
 and sums, and lookups such as finding the tie that another waits on.

@@ -10,13 +10,22 @@ pub data Line { number: Int, indentation: Text, text: Text }
 
 pub fn Line.mistake(self, message: Str) -> Mistake { Mistake { line_number: @number, message } }
 
-fn read_line(number: Int, written: Str) -> Line {
-  (content, _) = written.cut('#')
+// How to read a line whose first "#" is directly followed by a digit, as a poll rank's is.
+pub type HashBeforeDigit = comment | refused
+
+fn read_line(number: Int, written: Str, hash_before_digit: HashBeforeDigit) -> Line {
+  (content, comment) = written.cut('#')
   (blanks, _) = unicode.split_prefix_where(content, character => character.is_space())
   line = Line {
     number,
     indentation: blanks.replace(no_break_space, " "),
     text: unicode.words(content).join(" "),
+  }
+
+  if hash_before_digit is :refused and comment?.get(0) is some('0'..='9') {
+    fail line.mistake(
+      `a "#" before a digit is unclear: remove it, or put a space after it to begin a comment`
+    )
   }
 
   // Names from the files are printed, so they mustn't be able to control the terminal.
@@ -33,11 +42,11 @@ fn is_unnumbered_break(character: Char) -> Bool {
 }
 
 // Returns the lines that say something.
-pub fn lines(file: Str) -> List<Line> {
+pub fn lines(file: Str, hash_before_digit: HashBeforeDigit = :comment) -> List<Line> {
   var found = List<Line>()
   for index, numbered in file.replace("\r\n", "\n").replace("\r", "\n").lines() {
     for written in unicode.split_where(numbered, is_unnumbered_break) {
-      line = read_line(index + 1, written)
+      line = read_line(index + 1, written, hash_before_digit)
       if not line.text.is_empty() { found.push(line) }
     }
   }

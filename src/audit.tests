@@ -343,3 +343,20 @@ pub fn Page.expect_outlook(edit self, world: World) {
   for line in ["", "Possible seeds (and in how many combinations)", ""] { @expect_line(line) }
   @expect_possible_seeds(world, endings)
 }
+
+pub fn warning(counts: Str) -> Text {
+  "tiebreak: warning: teams have unequal numbers of games, played and left: {counts}\n"
+}
+
+// All that's written on standard error for a conference that's accepted.
+pub fn standard_error(world: World) -> Text {
+  sides = (world.games + world.fixtures).flat_map(((one, other)) => [one, other])
+  var entries = List<Text>()
+  for count in reverse 0..=sides.size {
+    teams = world.teams().filter(team => sides.count(side => side == team) == count)
+    if teams == world.teams() { return "" }
+    if not teams.is_empty() { entries.push("{count} for {named(world, teams)}") }
+  }
+
+  warning(entries.join("; "))
+}

@@ -1,10 +1,10 @@
 // These tests run the real main on a simulated machine.
 import random
 import server/scenarios { CommandResult, run_command, start_command, write_file }
-import ./audit { Page }
+import ./audit { Page, warning }
 import ./model
 import ./samples { interlocked_ties, results, three_way_tie, unclear_hash }
-import ./worlds { World, random_world, tangled_world }
+import ./worlds { World, random_world, round_robin, tangled_world }
 
 const restarting = """
   for 2 teams:
@@ -64,8 +64,9 @@ test "every seed is explained" with scenarios {
 
     """
 
+  stderr = warning("13 for D; 8 for A, B and C; 3 for E")
   with_files(restarting, results(three_way_tie), () => {
-    expect run_command("p r") == CommandResult { stdout }
+    expect run_command("p r") == CommandResult { stdout, stderr }
   })
 }
 
@@ -220,10 +221,6 @@ test "any other # begins a comment, and can switch a step off" with scenarios {
   with_files("{head_to_head}#2. ranking Draw\n", season, () => {
     expect run_command("p r") == CommandResult { stdout }
   })
-}
-
-fn warning(counts: Str) -> Text {
-  "tiebreak: warning: teams have unequal numbers of games, played and left: {counts}\n"
 }
 
 const stale_fixture = "teams: Oak, Elm, Ash\nAsh beat Oak\nElm beat Oak\nElm 70, Ash 60\nAsh vs Elm"
@@ -398,7 +395,8 @@ fn checked_run(arguments: Str, heading: Str, world: World) -> Page {
   run = run_command(arguments)
   expected = model.final_standings(world)
   has_open_tie = Set.of(expected.seeds).size < world.names.size
-  expect (run.exit_code, run.stderr) == (if has_open_tie { 1 } else { 0 }, "")
+  expect (run.exit_code, run.stderr)
+    == (if has_open_tie { 1 } else { 0 }, audit.standard_error(world))
 
   var page = Page(run.stdout)
   page.expect_line(heading)
@@ -458,6 +456,25 @@ test "ten games left are listed, and eleven aren't unless that's asked for" with
     }
 
     page.expect_end()
+  })
+}
+
+test "a round robin is warned about once any game is doubled or lost" with scenarios {
+  var rng = random.new(each(0..20))
+  whole = round_robin(edit rng)
+  game = whole.games[0]
+  slips = [
+    World { ..whole, games: whole.games + [game] },
+    World { ..whole, fixtures: [game] },
+    World { ..whole, games: whole.games[1..] },
+  ]
+
+  with_files(head_to_head, whole.with_games_left(edit rng, 2).results_text(edit rng), () => {
+    expect run_command("p r").stderr == ""
+    for slip in slips {
+      check_last_weekend(slip, edit rng)
+      expect run_command("p r").stderr.starts_with("tiebreak: warning: ")
+    }
   })
 }
 

@@ -153,6 +153,25 @@ pub fn random_world(edit rng: random.Rng) -> World {
   }
 }
 
+// A conference in which every two teams meet equally often. Its games are in no order.
+pub fn round_robin(edit rng: random.Rng) -> World {
+  team_count = 3 + rng.below(5)
+  var games = List<(Int, Int)>()
+  for _ in 0..=rng.below(2) {
+    for one in 0..team_count {
+      for other in 0..one { games.push(random_game(edit rng, one, other)) }
+    }
+  }
+
+  rng.shuffle(edit games)
+  World {
+    names: random_names(edit rng, team_count),
+    games,
+    rankings: random_rankings(edit rng, team_count),
+    chapters: random_chapters(edit rng),
+  }
+}
+
 // Ties of two or three teams, each of which plays two teams of another tie.
 fn tangled_games(edit rng: random.Rng, ties: [List<Int>]) -> List<(Int, Int)> {
   var games = List<(Int, Int)>()

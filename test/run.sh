@@ -45,6 +45,28 @@ expect_text out 'Elm Tech and Juniper start over.'
 expect_exit 1 "$PROGRAM" "$examples/procedure.txt" "$examples/results.txt" --explain BAA
 expect_text out 'CIRCULAR TEST: the order of Cedar and Elm Tech needs that of Alder and Juniper'
 
+# The example's schedule is even, until a result is added and its "vs" line is left in.
+[ ! -s err ]
+{ cat "$examples/results.txt"; echo 'Alder 70, Maple 60'; } > doubled
+seed_doubled() { "$PROGRAM" "$examples/procedure.txt" doubled; }
+seed_doubled > report 2> warning
+expect_text warning 'left: 11 for Alder and Maple; 10 for Birch State, Cedar, Elm Tech and Juniper'
+
+# The warning comes before the report.
+seed_doubled > both 2>&1
+cat warning report | cmp - both
+
+# Nothing else changes if standard error is closed, is a pipe that has lost its reader, or is full.
+seed_doubled > out 2>&-
+cmp out report
+mkfifo pipe
+(exec 3<> pipe 2> pipe 3<&-; seed_doubled > out)
+cmp out report
+if [ -c /dev/full ]; then
+  seed_doubled > out 2> /dev/full
+  cmp out report
+fi
+
 # A large conference: 20 teams who win every home game, with a full round of 10 games left.
 for home in $(seq 20); do
   echo "teams: T$home"

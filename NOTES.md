@@ -1,9 +1,7 @@
 # Notes
 
 ## Open questions
-- **Should a game that's entered twice be noticed?** It isn't, since teams meet more than once. A
-  pasted duplicate, or a `vs` line that's left in after its result is added, counts as another game.
-  A warning when teams have unequal numbers of games would catch most of these.
+None.
 
 ## Rules that must always hold
 1. Every team is in the seeding exactly once.
@@ -14,6 +12,8 @@
 6. An unbroken tie or a circular test is reported, and no winner is picked.
 7. Each combination of winners is listed once, with the seeding that those results would give.
 8. A results file in which a `#` before a digit would hide part of a line is never seeded.
+9. For input that's accepted, the warning is given if and only if two teams have different numbers
+   of games, played and left together, and it changes no seed.
 
 ## Other rules
 - A circular test is ties that need each other's order. They stop there, and later steps aren't
@@ -32,6 +32,8 @@
 - A team's name can't have a comma, a colon, a `#`, or the word `beat` or `vs` in lower case. So a
   name such as Atlanta Beat needs a capital in that word in its games too.
 - A game that's written twice counts twice. A score only says who won, and a level one is refused.
+- The warning's counts go from the largest down, and it names every team, one with no games too.
+  Names are ordered and joined as in the reasoning.
 - A ranking has to list every team of a tie. Otherwise the tie stops there, and tries no later step.
 - When ties are taken together, teams that have left the tie being broken count as one opponent
   above it and one below it.

@@ -44,6 +44,15 @@ A line is refused if its first `#` is directly followed by a digit, as in `#5 Al
 after it to begin a comment. In the procedure file any `#` begins one, so `#2. ranking Draw` switches
 that step off.
 
+A result that's pasted twice, or a `vs` line that's left in after its result, counts as another game.
+So if the teams don't all have the same number of games, one line on standard error says so:
+
+    tiebreak: warning: teams have unequal numbers of games, played and left: 3 for Alder and Cedar; 2 for Birch State
+
+It comes before the report, also with `--explain`, and isn't written for input that's refused. It
+changes neither the report nor the exit code, even if it can't be written. A slip that leaves the
+counts equal isn't noticed, and a schedule that's really uneven is warned about too.
+
 ## The procedure file
 
 Teams are first ordered by conference winning percentage. Each tie then starts at step 1 of the
@@ -114,8 +123,12 @@ than they must, and that the other tests of opponents look at the right teams.
 Proved of the list, unless the output fails: each combination of winners is seeded once, by the same
 procedure, with the season's games and rankings and those winners. Printing it is only tested.
 
-The proofs begin after the files are read, and end with the order of the teams. They don't cover the
-seed numbers, the records that the reasoning shows or the counts of possible seeds.
+Proved of the warning: it's given once, before the report, if two teams have different numbers of
+games, and never if they don't or the input is refused. What it says is only tested, and so is that
+it leaves the report and the exit code alone.
+
+The proofs begin after the files are read, and those of the seeding end with the order of the teams.
+They don't cover the seed numbers, the records that the reasoning shows or the counts of possible seeds.
 src/verdicts.stet and src/trails.stet define the terms that the claims use.
 
 Only tested, against a model that shares no code with the program:
@@ -123,8 +136,8 @@ Only tested, against a model that shares no code with the program:
   random procedures. That covers the choice of opponents, waiting, which open ties are circular
   (in circles of two to four ties), and that a seeding finishes.
 - That neither names nor the order of the results file decide a seed. Both are shuffled in those runs.
-- The printed list, the possible seeds, `--explain` for every combination, and the exit code, on 300
-  conferences with up to 4 games left. The list is also compared with 10 and 11 games left.
+- The printed list, the possible seeds, `--explain` for every combination, the warning and the exit
+  code, on 300 conferences with up to 4 games left. The list is also compared with 10 and 11 games left.
 
 Reading is also tested with every kind of line break, and with every kind of space as indentation.
 That a `#` before a digit is refused is tested at random places in random results files. Refusing

@@ -7,6 +7,7 @@ import ./procedure { Procedure }
 import ./procedure_file
 import ./report { seeding_report }
 import ./results_file
+import ./schedule
 import ./season { Season }
 import ./seeding
 import ./source { Mistake }
@@ -79,10 +80,25 @@ fn print_outlook(procedure: Procedure, season: Season, max_games: Int) {
 }
 
 fn run(options: Options) -> u8 {
+  // A report follows one warning if the file's schedule is uneven, and none if it isn't.
+  claim before print_seeding(_, _, _) {
+    any load<Season>(_, _) returned loaded {
+      io.print_error.calls.size == if schedule.is_uneven(loaded) { 1 } else { 0 }
+    }
+  }
+
+  // There's none after the report begins, or for input that's refused.
+  claim before io.print_error(_) { print_seeding never called }
+  claim if fails BadInput(_) { io.print_error never called }
+
   procedure = load(options.procedure, procedure_file.parse)
   season = load(options.results, results_file.parse)
-  if options.explain is some(code) {
-    picks = read_picks(season, code)
+  explained = options.explain.map(code => read_picks(season, code))
+
+  // print_error ignores a write that fails, so a lost warning can't stop the report.
+  if schedule.warning(season) is some(message) { io.print_error("tiebreak: warning: {message}") }
+
+  if explained is some(picks) {
     heading = "Seeding for {outlook.picks_text(season, picks)}"
     return print_seeding(heading, procedure, played_out(season, picks))
   }

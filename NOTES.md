@@ -14,6 +14,11 @@ None.
 8. A results file in which a `#` before a digit would hide part of a line is never seeded.
 9. For input that's accepted, the warning is given if and only if two teams have different numbers
    of games, played and left together, and it changes no seed.
+10. Every way that `--scenarios` prints is true, by the seedings that the list of combinations
+    gives, and has no needless result.
+11. No way is missing, so a team that meets none of a block's ways doesn't have that outcome.
+12. No team is said to get a prize, or to be out, where an open tie could change that.
+13. Prizes change no seed, and no report but that of `--scenarios`.
 
 ## Other rules
 - A circular test is ties that need each other's order. They stop there, and later steps aren't
@@ -47,3 +52,11 @@ None.
 - Possible seeds are listed with the teams that can finish highest first.
 - With games left, the first table is the seeding from the games played so far. An open tie in the
   list of combinations doesn't change the exit code.
+- A prize is for `seed N` or `seeds N-M`, in digits and with a plain hyphen. So `seed 1-2`, `seeds 1`
+  and a number that doesn't fit in 64 bits are refused. So are a prize below the first section's
+  heading, and a procedure that has prizes but no section.
+- Prizes' names match as teams' names do. A heading has the name as it was written, and the whole
+  range, even where that runs past the last seed.
+- An open tie that's wholly inside or outside each prize isn't shown by `--scenarios`, so it doesn't
+  change the exit code. Nor does an open tie in the seeding so far.
+- "Needs no help" is only about the team's own wins. A way that needs one of its losses doesn't count.

@@ -95,6 +95,12 @@ conference percentage as one opponent. That form never waits, so it can't be cir
 waits on a tie that in turn waits on it. It's an `UNBROKEN TIE` if it has no section, runs out of
 steps, lacks a ranking, or waits on some other open tie.
 
+**Prizes** go before the first section. They may overlap or run past the last seed, and they change
+no seed. Each needs a name of its own, with no colon.
+
+    prize Top seed: seed 1
+    prize Bye: seeds 1-2
+
 ## What's proved, and what's tested
 
 Proved of the seeding, for every procedure and season on which it finishes:

@@ -389,6 +389,20 @@ test "a combination is explained as if its games had been played" with scenarios
   })
 }
 
+test "prizes change no other report" with scenarios {
+  with_files(restarting, results(each(three_way_tie, two_games_left)), () => {
+    write_file("prizes", "prize Title: seed 1\nprize Bye: seeds 1-9\n{restarting}")
+    options = each("", "--explain AA", "--max-games 1")
+    expect run_command("prizes r {options}") == run_command("p r {options}")
+  })
+}
+
+test "a prize that's repeated is refused, with its line" with scenarios {
+  with_files("prize Bye: seeds 1-2\nprize bye: seed 3\n{head_to_head}", results("AB"), () => {
+    expect run_command("p r") == refused("p:2: the prize bye is given twice")
+  })
+}
+
 // Checks a run's exit code and the seeding that it prints first, and returns the rest of its
 // output.
 fn checked_run(arguments: Str, heading: Str, world: World) -> Page {

@@ -1,4 +1,5 @@
 // A tiebreaking procedure, as the officials wrote it.
+import ./prize { Prize }
 import ./trails { direction }
 
 // The sizes of tie that a section or an instruction is for.
@@ -52,7 +53,7 @@ pub table Action | wording: Str {
 pub data Instruction { remaining: Sizes, action: Action }
 pub data Step { wording: Text, test: Test, instructions: List<Instruction> = [] }
 pub data Section { sizes: Sizes, steps: List<Step> = [], instructions: List<Instruction> = [] }
-pub data Procedure { sections: List<Section> }
+pub data Procedure { sections: List<Section>, prizes: List<Prize> }
 
 // A step that's past the end of its section means that the section has run out.
 pub data Position { section: Size, step: Size }

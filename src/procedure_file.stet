@@ -1,4 +1,6 @@
 // Reads a procedure file. README.md describes the language.
+import unicode
+import ./prize { Prize, Seeds }
 import ./procedure { Action, Instruction, Procedure, Section, Sizes, Step, Test, any_size }
 import ./source { Line, Mistake }
 
@@ -89,6 +91,10 @@ fn parse_section(heading: Line, body: [Line]) -> Section {
   var section = Section { sizes: parse_heading(heading) }
   var last_step_line: Line? = none
   for line in body {
+    if is_prize(line) {
+      fail line.mistake("a prize has to come before the first section")
+    }
+
     if not begins_with(line, "when") {
       section.steps.push(parse_step(line, section.steps.size + 1))
       last_step_line = line
@@ -103,13 +109,56 @@ fn parse_section(heading: Line, body: [Line]) -> Section {
   section
 }
 
-pub fn parse(file: Str) -> Procedure {
-  lines = source.lines(file)
-  if lines.is_empty() {
-    fail Mistake { line_number: none, message: "the procedure is empty" }
+fn parse_seed(line: Line, written: Str) -> Int {
+  if written.parse_digits(10) is some(seed) and seed >= 1 { return seed }
+  fail line.mistake("expected a seed of 1 or more, but found \"{written}\"")
+}
+
+// Reads "seed 1" or "seeds 1-2".
+fn parse_seeds(line: Line, phrase: Str) -> Seeds {
+  if phrase.strip_prefix("seed ") is some(written) and not written.has('-') {
+    seed = parse_seed(line, written)
+    return Seeds { first: seed, last: seed }
   }
 
-  var sections = List<Section>(), rest = lines[..]
+  if phrase.strip_prefix("seeds ")?.cut_last('-') is some((from, some(to))) {
+    (first, last) = (parse_seed(line, from), parse_seed(line, to))
+    if last <= first { fail line.mistake("a range of seeds has to rise") }
+    return Seeds { first, last }
+  }
+
+  fail line.mistake("expected \"seed N\" or \"seeds N-M\", but found \"{phrase}\"")
+}
+
+// A prize whose name is missing may have no space before its colon.
+fn is_prize(line: Line) -> Bool { begins_with(line, "prize") or begins_with(line, "prize:") }
+
+fn add_prize(edit prizes: List<Prize>, line: Line) {
+  (label, some(phrase)) = line.text.cut_last(':')
+    else fail line.mistake(`expected a prize, such as "prize Bye: seeds 1-2"`)
+  if label.has(':') { fail line.mistake("a prize's name can't have a colon") }
+  name = label.trim().cut(' ').1 else fail line.mistake("a prize's name is missing")
+  if prizes.any(earlier => unicode.name_key(earlier.name) == unicode.name_key(name)) {
+    fail line.mistake("the prize {name} is given twice")
+  }
+
+  prizes.push(Prize { name, seeds: parse_seeds(line, phrase.trim().lower_ascii()) })
+}
+
+pub fn parse(file: Str) -> Procedure {
+  lines = source.lines(file)
+  var prizes = List<Prize>(), rest = lines[..]
+  while rest.first() is some(line) and is_prize(line) {
+    add_prize(edit prizes, line)
+    rest = rest[1..]
+  }
+
+  if rest.is_empty() {
+    exception = if prizes.is_empty() { "" } else { ", apart from its prizes" }
+    fail Mistake { line_number: none, message: "the procedure is empty{exception}" }
+  }
+
+  var sections = List<Section>()
   while rest.first() is some(heading) {
     below = rest[1..]
     end = below.find_where(line => begins_with(line, "for")) else below.size
@@ -124,5 +173,5 @@ pub fn parse(file: Str) -> Procedure {
     rest = below[end..]
   }
 
-  Procedure { sections }
+  Procedure { sections, prizes }
 }

@@ -123,3 +123,64 @@ test "two kinds of blank can be mixed only if both are one column wide" {
     }
   }
 }
+
+const one_section = "for any tie:\n  1. record among tied teams\n"
+
+test "prizes keep their order, and may overlap or run past the last seed" {
+  parsed = parse("""
+    PRIZE Bye: Seeds 1-2
+      prize  Top   seed :seed 1 # at home
+    prize for the rest, 3-99: seeds 3-99
+    {one_section}
+    """)
+
+  expect parsed.sections == parse(one_section).sections
+  expect parsed.prizes == [
+    Prize { name: "Bye", seeds: Seeds { first: 1, last: 2 } },
+    Prize { name: "Top seed", seeds: Seeds { first: 1, last: 1 } },
+    Prize { name: "for the rest, 3-99", seeds: Seeds { first: 3, last: 99 } },
+  ]
+}
+
+fn prize_refusal(line: Str) -> Text {
+  _ = parse("prize Été: seed 1\n{line}\n{one_section}") catch mistake {
+    expect mistake.line_number == 2
+    return mistake.message
+  }
+
+  "accepted"
+}
+
+test "a prize's name can't be missing, have a colon or be repeated" {
+  expect prize_refusal(each("prize: seed 2", "prize : seed 2")) == "a prize's name is missing"
+  expect prize_refusal(each("prize A: B: seed 2", "prize: B: seed 2", "prize A:: seed 2"))
+    == "a prize's name can't have a colon"
+  expect prize_refusal("prize éTÉ: seed 2") == "the prize éTÉ is given twice"
+  expect prize_refusal(each("prize", "prize seed 2")).starts_with("expected a prize, such as")
+}
+
+test "a prize's seeds begin at 1 or later, and a range rises" {
+  for first in -2..=3 {
+    expect (prize_refusal("prize A: seed {first}") == "accepted") == (first >= 1)
+    for last in -2..=3 {
+      expect (prize_refusal("prize A: seeds {first}-{last}") == "accepted") == (1 <= first < last)
+    }
+  }
+
+  expect prize_refusal("prize A: seeds 0-2") == `expected a seed of 1 or more, but found "0"`
+  expect prize_refusal("prize A: seeds 2-2") == "a range of seeds has to rise"
+}
+
+test "a prize's seeds have to be written in one of the two ways" {
+  phrase = each("", "1", "seed", "seed 1-2", "seeds 1", "seeds 1-", "seeds 1-2-3", "seeds 1, 2")
+  expect prize_refusal("prize A: {phrase}").starts_with("expected ")
+  expect prize_refusal("prize A: seeds 1-{"9".repeat(20)}").starts_with("expected a seed")
+}
+
+test "prizes have to be followed by the sections" {
+  expect refusal("prize Bye: seed 1") == "3: a prize has to come before the first section"
+  expect parse("prize Bye: seed 1") fails Mistake {
+    line_number: none,
+    message: "the procedure is empty, apart from its prizes",
+  }
+}

@@ -1,11 +1,13 @@
 # tiebreak
 
 Seeds a basketball conference by the tiebreakers that its officials wrote, and prints the reasoning
-for every seed. With a few games left, it also lists the seeding for each combination of winners.
+for every seed. With a few games left, it also lists the seeding for each combination of winners,
+or says what each team needs.
 
     stet build
     tmp/main examples/procedure.txt examples/results.txt
     tmp/main examples/procedure.txt examples/results.txt --explain BAA
+    tmp/main examples/procedure.txt examples/results.txt --scenarios
 
 The first run prints a table, and an account like this one for each seed:
 
@@ -31,6 +33,34 @@ left, or N with `--max-games N`.
 The exit code is 0 if every seed that's explained is decided, 1 if a tie among them stays open, 2
 for bad input, and 3 if output was lost.
 
+## What each team needs
+
+`--scenarios` prints a part like this for each of the procedure's prizes, in place of the usual
+report. With no prizes, each seed is one. examples/scenarios.txt has a whole page.
+
+    Bye (seeds 1-2)
+      Clinched: Cedar
+      Elm Tech gets it in 4 of 8, and needs no help:
+        if Elm Tech beats Juniper
+      Alder gets it in 2 of 8:
+        if Alder beats Maple and Juniper beats Elm Tech
+      Juniper gets it in 2 of 8:
+        if Maple beats Alder and Juniper beats Elm Tech
+      Out: Birch State and Maple
+
+In one combination, a team *gets* a prize if its seed, or every seed that it shares in an open tie,
+is in the prize. If only some are, it's *in an open tie for it*. A team with the same outcome in every
+combination is on the `Clinched:`, `Open tie:` or `Out:` line. The others come between, with the
+most combinations first.
+
+Each `if` or `or` line is a *way*: results that guarantee the outcome whatever happens in the other
+games, and of which none can be dropped. Every way is listed, the shortest first. A team *needs no
+help* if one of its ways has only its own wins. If two teams have several games left against each
+other, a result gives its number among the games left, as in `Ash beats Elm (game 2)`.
+
+Here the exit code is 1 if the page shows an open tie. `--scenarios` is refused together with
+`--explain`, or with more games left than `--max-games` allows.
+
 ## The results file
 
     teams: Alder, Birch State, Cedar   # on one line or several
@@ -49,9 +79,9 @@ So if the teams don't all have the same number of games, one line on standard er
 
     tiebreak: warning: teams have unequal numbers of games, played and left: 3 for Alder and Cedar; 2 for Birch State
 
-It comes before the report, also with `--explain`, and isn't written for input that's refused. It
-changes neither the report nor the exit code, even if it can't be written. A slip that leaves the
-counts equal isn't noticed, and a schedule that's really uneven is warned about too.
+It comes before the report, also with `--explain` or `--scenarios`, and isn't written for input
+that's refused. It changes neither the report nor the exit code, even if it can't be written. A slip
+that leaves the counts equal isn't noticed, and a schedule that's really uneven is warned about too.
 
 ## The procedure file
 

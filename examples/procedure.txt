@@ -1,6 +1,10 @@
 # Timberline Conference: tournament seeding.
 # Teams are ordered by conference winning percentage, and these steps break the ties.
 
+prize Top seed: seed 1
+prize Bye: seeds 1-2
+prize Play-in game: seeds 4-5
+
 for 2 teams:
   1. record among tied teams
   2. record against each other team

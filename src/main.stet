@@ -1,7 +1,8 @@
-// tiebreak PROCEDURE RESULTS [--explain CODE] [--max-games N]
+// tiebreak PROCEDURE RESULTS [--explain CODE | --scenarios] [--max-games N]
 import cli
 import io
 import ./combinations { Pick, played_out }
+import ./needs
 import ./outlook
 import ./procedure { Procedure }
 import ./procedure_file
@@ -23,8 +24,9 @@ data Options {
   procedure: cli.File,        // the tiebreakers
   results: cli.File,          // the teams and their games
   explain: Text?,             // explain one combination of winners, such as ABA
-  max_games: GameCount = 10,  // list the combinations if at most N games are left
-}
+  scenarios: Bool,            // say what each team needs for each prize
+  max_games: GameCount = 10,  // try every combination only if at most N games are left
+} where not scenarios or explain is none, "--scenarios can't be used with --explain"
 
 Options is cli.Cli {
   procedure as "PROCEDURE",
@@ -79,6 +81,13 @@ fn print_outlook(procedure: Procedure, season: Season, max_games: Int) {
   })
 }
 
+// Returns the exit code.
+fn print_scenarios(procedure: Procedure, season: Season) -> u8 {
+  var shows_open_tie = false
+  io.with_stdout(add => { shows_open_tie = needs.write(procedure, season, add) })
+  if shows_open_tie { exit_open_tie } else { 0 }
+}
+
 fn run(options: Options) -> u8 {
   // A report follows one warning if the file's schedule is uneven, and none if it isn't.
   claim before print_seeding(_, _, _) {
@@ -94,10 +103,14 @@ fn run(options: Options) -> u8 {
   procedure = load(options.procedure, procedure_file.parse)
   season = load(options.results, results_file.parse)
   explained = options.explain.map(code => read_picks(season, code))
+  if options.scenarios and season.remaining.size > options.max_games {
+    fail BadInput { message: "--scenarios needs --max-games {season.remaining.size}" }
+  }
 
   // print_error ignores a write that fails, so a lost warning can't stop the report.
   if schedule.warning(season) is some(message) { io.print_error("tiebreak: warning: {message}") }
 
+  if options.scenarios { return print_scenarios(procedure, season) }
   if explained is some(picks) {
     heading = "Seeding for {outlook.picks_text(season, picks)}"
     return print_seeding(heading, procedure, played_out(season, picks))

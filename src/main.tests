@@ -403,6 +403,136 @@ test "a prize that's repeated is refused, with its line" with scenarios {
   })
 }
 
+test "with no prizes, --scenarios says what each team needs for each seed" with scenarios {
+  season =
+    "teams: Oak, Elm, Ash\nAsh beat Oak\nAsh vs Elm\nOak vs Elm\nranking Draw: Oak, Elm, Ash\n"
+  stdout = """
+    Scenarios, with 2 games left
+
+    Seed 1
+      Ash gets it in 2 of 4, and needs no help:
+        if Ash beats Elm
+      Elm gets it in 1 of 4, and needs no help:
+        if Elm beats Ash and Elm beats Oak
+      Oak gets it in 1 of 4:
+        if Elm beats Ash and Oak beats Elm
+
+    Seed 2
+      Elm gets it in 2 of 4:
+        if Ash beats Elm and Elm beats Oak
+        or Elm beats Ash and Oak beats Elm
+      Ash gets it in 1 of 4:
+        if Elm beats Ash and Elm beats Oak
+      Oak gets it in 1 of 4:
+        if Ash beats Elm and Oak beats Elm
+
+    Seed 3
+      Oak gets it in 2 of 4:
+        if Elm beats Oak
+      Ash gets it in 1 of 4:
+        if Elm beats Ash and Oak beats Elm
+      Elm gets it in 1 of 4:
+        if Ash beats Elm and Oak beats Elm
+
+    """
+
+  with_files("{head_to_head}2. ranking Draw", season, () => {
+    expect run_command("p r --scenarios --max-games 2") == CommandResult { stdout }
+  })
+}
+
+test "games between the same two teams are told apart by their numbers" with scenarios {
+  season = "teams: Ash, Elm\nAsh vs Elm\nElm vs Ash\nAsh vs Elm\n"
+  stdout = """
+    Scenarios, with 3 games left
+
+    Title (seed 1)
+      Ash gets it in 4 of 8, and needs no help:
+        if Ash beats Elm (game 1) and Ash beats Elm (game 2)
+        or Ash beats Elm (game 1) and Ash beats Elm (game 3)
+        or Ash beats Elm (game 2) and Ash beats Elm (game 3)
+      Elm gets it in 4 of 8, and needs no help:
+        if Elm beats Ash (game 1) and Elm beats Ash (game 2)
+        or Elm beats Ash (game 1) and Elm beats Ash (game 3)
+        or Elm beats Ash (game 2) and Elm beats Ash (game 3)
+
+    """
+
+  with_files("prize Title: seed 1\n{head_to_head}2. ranking Draw", season, () => {
+    expect run_command("p r --scenarios") == CommandResult { stdout }
+  })
+}
+
+test "with no games left, every prize is settled or in an open tie" with scenarios {
+  prizes = """
+    PRIZE Bye: Seeds 1-2
+    prize Field: seeds 1-3 # the rest stay home
+    prize Road game: seeds 4-8
+
+    """
+
+  season = """
+    teams: Oak, Fir, Elm, Ash
+    Ash beat Elm
+    Elm beat Oak
+    Oak beat Ash
+    Ash beat Fir
+    Elm beat Fir
+    Oak beat Fir
+    """
+
+  stdout = """
+    Scenarios, with 0 games left
+
+    Bye (seeds 1-2)
+      Open tie: Ash, Elm and Oak
+      Out: Fir
+
+    Field (seeds 1-3)
+      Clinched: Ash, Elm and Oak
+      Out: Fir
+
+    Road game (seeds 4-8)
+      Clinched: Fir
+      Out: Ash, Elm and Oak
+
+    """
+
+  with_files("{prizes}\n{head_to_head}", season, () => {
+    expect run_command("p r --scenarios") == CommandResult { exit_code: 1, stdout }
+  })
+}
+
+test "--scenarios gives the warning, and isn't troubled by a tie within a prize" with scenarios {
+  stdout = """
+    Scenarios, with 1 game left
+
+    Final (seeds 1-2)
+      Clinched: Ash and Elm
+      Out: Oak
+
+    """
+
+  stderr = warning("3 for Ash and Elm; 2 for Oak")
+  with_files("prize Final: seeds 1-2\n{head_to_head}", stale_fixture, () => {
+    expect run_command("p r --scenarios") == CommandResult { stdout, stderr }
+  })
+}
+
+test "--scenarios is refused with too many games left, or with --explain" with scenarios {
+  with_files(head_to_head, results(two_games_left), () => {
+    expect run_command("p r --scenarios --max-games 1")
+      == refused("--scenarios needs --max-games 2")
+    both = run_command("p r --scenarios --explain AA")
+    expect (both.exit_code, both.stdout) == (2, "")
+    expect both.stderr.contains("--scenarios can't be used with --explain")
+
+    // This schedule is uneven, but a refusal has no warning.
+    write_file("r", results("AC {"A?B ".repeat(11)}"))
+    expect run_command("p r --scenarios") == refused("--scenarios needs --max-games 11")
+  })
+}
+
 // Checks a run's exit code and the seeding that it prints first, and returns the rest of its
 // output.
 fn checked_run(arguments: Str, heading: Str, world: World) -> Page {
@@ -515,7 +645,7 @@ test "a damaged file is refused or seeded, and never crashes" (
 
 test "a reader that goes away ends the tool with 141" with scenarios {
   with_files(restarting, results("AB"), () => {
-    process = start_command("p r")
+    process = start_command("p r {each("", "--scenarios")}")
     process.close_output()
     expect process.wait_for_exit(1m) == 141
   })

@@ -36,6 +36,13 @@ pub data Chance { count: Size, ways: List<Way> }
 
 pub type Prospect = settled(Outcome) | undecided(gets: Chance, open_tie: Chance)
 
+pub fn Prospect.has_open_tie(self) -> Bool {
+  match self {
+    :settled(outcome) => outcome is :open_tie
+    :undecided(_, open_tie) => open_tie.count > 0
+  }
+}
+
 fn chance(outcomes: [Outcome], wanted: Outcome, game_count: Size) -> Chance {
   holds = outcomes.map(outcome => outcome == wanted)
   Chance { count: outcomes.count(outcome => outcome == wanted), ways: ways.find(holds, game_count) }

@@ -13,7 +13,7 @@ pub fn names(season: Season, teams: [Team]) -> Text {
 }
 
 pub fn seed_range(first: Int, count: Int) -> Text {
-  if count == 1 { "{first}" } else { "{first}-{first + count - 1}" }
+  if count == 1 { "{first}" } else { "{first}-{first + (count - 1)}" }
 }
 
 pub fn seeds(first: Int, count: Int) -> Text {
@@ -29,3 +29,4 @@ expect joined(["a", "b"]) == "a and b"
 expect joined(["a", "b", "c"]) == "a, b and c"
 expect seeds(2, 1) == "seed 2"
 expect seeds(2, 3) == "seeds 2-4"
+expect seeds(1, Int.max_value()) == "seeds 1-{Int.max_value()}"

@@ -34,6 +34,8 @@ expect_text err 'no such file or folder'
 if [ -c /dev/full ]; then
   expect_exit 3 sh -c '"$PROGRAM" procedure results > /dev/full'
   expect_text err 'the output is incomplete'
+  expect_exit 3 sh -c '"$PROGRAM" procedure results --scenarios > /dev/full'
+  expect_text err 'the output is incomplete'
 fi
 
 expect_exit 0 "$PROGRAM" --help
@@ -44,6 +46,9 @@ expect_exit 0 "$PROGRAM" "$examples/procedure.txt" "$examples/results.txt"
 expect_text out 'Elm Tech and Juniper start over.'
 expect_exit 1 "$PROGRAM" "$examples/procedure.txt" "$examples/results.txt" --explain BAA
 expect_text out 'CIRCULAR TEST: the order of Cedar and Elm Tech needs that of Alder and Juniper'
+
+expect_exit 1 "$PROGRAM" "$examples/procedure.txt" "$examples/results.txt" --scenarios
+cmp out "$examples/scenarios.txt"
 
 # The example's schedule is even, until a result is added and its "vs" line is left in.
 [ ! -s err ]

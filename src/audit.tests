@@ -1,6 +1,6 @@
 // Checks every line of a printed report against the model. This shares no code with the program.
 import ./model { Standings, Visit, against, meetings, wins }
-import ./worlds { Kind, World }
+import ./worlds { Kind, Span, World }
 
 // The printed lines, and how many of them have been checked.
 pub type Page { lines: List<Text>, checked: Size = 0 }
@@ -359,4 +359,112 @@ pub fn standard_error(world: World) -> Text {
   }
 
   warning(entries.join("; "))
+}
+
+// The ways to pick `size` results from the games at `from` and later, in the order that they're
+// printed. Each result is a game and its letter in a code.
+fn result_sets(size: Int, from: Int, game_count: Int) -> List<List<(Int, u8)>> {
+  if size == 0 { return [[]] }
+  var sets = List<List<(Int, u8)>>()
+  for game in from..game_count {
+    for letter in "AB".bytes {
+      for rest in result_sets(size - 1, game + 1, game_count) { sets.push([(game, letter)] + rest) }
+    }
+  }
+
+  sets
+}
+
+// Tries every set of results, from the smallest up. One is a way if no combination without the
+// outcome meets it, and it doesn't contain a smaller way.
+fn ways_by_trial(game_count: Int, others: [Text]) -> List<List<(Int, u8)>> {
+  var found = List<List<(Int, u8)>>()
+  for size in 0..=game_count {
+    for set in result_sets(size, 0, game_count) {
+      if found.any(smaller => smaller.all(part => set.has(part))) { continue }
+      if others.all(code => set.any(((game, letter)) => code[game] != letter)) { found.push(set) }
+    }
+  }
+
+  found
+}
+
+fn winner_and_loser(world: World, game: Int, letter: u8) -> (Int, Int) {
+  world.outcomes("{Char(letter)}".repeat(world.fixtures.size))[game]
+}
+
+fn result_text(world: World, game: Int, letter: u8) -> Text {
+  (winner, loser) = winner_and_loser(world, game, letter)
+  series = world.fixtures.count(pair => pair == (winner, loser) or pair == (loser, winner))
+  number = if series > 1 { " (game {game + 1})" } else { "" }
+  "{world.names[winner]} beats {world.names[loser]}{number}"
+}
+
+// How many of the seeds that a team holds or shares are in a prize.
+type Share = all_seeds | some_seeds | no_seeds
+
+fn share_of(prize: Span, ending: Standings, team: Int) -> Share {
+  first = ending.seeds[team]
+  inside = worlds.numbers(ending.holders(first).size).map(offset => prize.fits(first + offset))
+  if not inside.has(false) {
+    :all_seeds
+  } else if inside.has(true) {
+    :some_seeds
+  } else {
+    :no_seeds
+  }
+}
+
+fn Page.expect_block(edit self, world: World, team: Int, shares: [Share], wanted: Share) {
+  all_codes = codes(world.fixtures.size)
+  others = worlds.numbers(shares.size).filter(at => shares[at] != wanted).map(at => all_codes[at])
+  if others.size == shares.size { return }
+
+  ways = ways_by_trial(world.fixtures.size, others)
+  is_unaided =
+    ways.any(way => way.all(((game, letter)) => winner_and_loser(world, game, letter).0 == team))
+  verb = if wanted is :all_seeds { "gets it" } else { "is in an open tie for it" }
+  help = if wanted is :all_seeds and is_unaided { ", and needs no help" } else { "" }
+  count = shares.size - others.size
+  @expect_line("  {world.names[team]} {verb} in {count} of {shares.size}{help}:")
+  for index, way in ways {
+    results = in_words(way.map(((game, letter)) => result_text(world, game, letter)))
+    @expect_line(if index == 0 { "    if {results}" } else { "    or {results}" })
+  }
+}
+
+fn Page.expect_settled(edit self, world: World, shares: [List<Share>], label: Str, wanted: Share) {
+  teams = world.teams().filter(team => shares[team].all(own => own == wanted))
+  if not teams.is_empty() { @expect_line("  {label}: {named(world, teams)}") }
+}
+
+fn Page.expect_prize(edit self, world: World, endings: [Standings], prize: Span) {
+  shares = world.teams().map(team => endings.map(ending => share_of(prize, ending, team)))
+  @expect_settled(world, shares, "Clinched", :all_seeds)
+  @expect_settled(world, shares, "Open tie", :some_seeds)
+  for count in reverse 0..endings.size {
+    for team in alphabetical(world, world.teams()) {
+      if Set.of(shares[team]).size > 1 and shares[team].count(own => own is :all_seeds) == count {
+        @expect_block(world, team, shares[team], :all_seeds)
+        @expect_block(world, team, shares[team], :some_seeds)
+      }
+    }
+  }
+
+  @expect_settled(world, shares, "Out", :no_seeds)
+}
+
+// Checks all that --scenarios prints, for prizes that have these headings and seeds.
+pub fn expect_scenarios(world: World, prizes: [(Text, Span)], printed: Str) {
+  count = world.fixtures.size
+  endings = codes(count).map(code => model.final_standings(world.after(code)))
+  var page = Page(printed)
+  page.expect_line("Scenarios, with {count} {if count == 1 { "game" } else { "games" }} left")
+  for (heading, prize) in prizes {
+    page.expect_line("")
+    page.expect_line(heading)
+    page.expect_prize(world, endings, prize)
+  }
+
+  page.expect_end()
 }

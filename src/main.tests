@@ -4,7 +4,7 @@ import server/scenarios { CommandResult, run_command, start_command, write_file 
 import ./audit { Page, warning }
 import ./model
 import ./samples { interlocked_ties, results, three_way_tie, unclear_hash }
-import ./worlds { World, random_world, round_robin, tangled_world }
+import ./worlds { Span, World, random_world, round_robin, tangled_world }
 
 const restarting = """
   for 2 teams:
@@ -600,6 +600,43 @@ test "ten games left are listed, and eleven aren't unless that's asked for" with
     }
 
     page.expect_end()
+  })
+}
+
+// Draws up to three prizes, which may overlap or run past the last seed, and checks their page.
+fn check_scenarios(world: World, edit rng: random.Rng) {
+  var lines = "", prizes = List<(Text, Span)>()
+  for name in ["Title", "bye", "Home game"].first_items(rng.below(4)) {
+    least = 1 + rng.below(world.names.size + 1)
+    most = least + rng.below(4)
+    phrase = if least == most { "seed {least}" } else { "seeds {least}-{most}" }
+    lines.add("prize {name}: {phrase}\n")
+    prizes.push(("{name} ({phrase})", Span { least, most }))
+  }
+
+  if prizes.is_empty() {
+    for seed in 1..=world.names.size {
+      prizes.push(("Seed {seed}", Span { least: seed, most: seed }))
+    }
+  }
+
+  write_file("p", lines + world.procedure_text(edit rng))
+  write_file("r", world.results_text(edit rng))
+  run = run_command("p r --scenarios")
+  audit.expect_scenarios(world, prizes, run.stdout)
+  shows_open_tie = run.stdout.lower_ascii().contains("open tie")
+  expect (run.exit_code, run.stderr)
+    == (if shows_open_tie { 1 } else { 0 }, audit.standard_error(world))
+}
+
+test "what each team needs matches the model's" with scenarios {
+  set_time_limit(120s)
+  var rng = random.new(each(0..10))
+  with_files("", "", () => {
+    for round in 0..60 {
+      world = if round % 4 == 0 { tangled_world(edit rng) } else { random_world(edit rng) }
+      check_scenarios(world.with_games_left(edit rng, round % 7), edit rng)
+    }
   })
 }
 

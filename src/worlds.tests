@@ -19,7 +19,7 @@ pub fn Kind.ranking_name(self) -> Text { @wording.trim_prefix("ranking ") }
 
 const max_teams = 14
 
-// The sizes of tie from `least` to `most`.
+// The sizes of tie, or the seeds, from `least` to `most`.
 pub data Span { least: Int, most: Int }
 
 pub fn Span.fits(self, size: Int) -> Bool { @least <= size <= @most }

@@ -86,3 +86,24 @@ done > large
 echo "ranking Draw: $(seq -s , -f T%g 20)" >> large
 expect_exit 0 "$PROGRAM" "$examples/procedure.txt" large
 [ "$(grep -E '^[AB]{10}: ' out | sort -u | wc -l)" -eq 1024 ]
+
+# Fourteen teams who win every home game, with one left for each. That's 16,384 combinations, and
+# most teams can get any prize.
+for home in $(seq 14); do
+  echo "teams: T$home"
+  for away in $(seq 14); do
+    if [ "$away" = $((home % 14 + 1)) ]; then
+      echo "T$home vs T$away"
+    elif [ "$away" != "$home" ]; then
+      echo "T$home beat T$away"
+    fi
+  done
+done > close
+echo "ranking Draw: $(seq -s , -f T%g 14)" >> close
+{ grep '^prize' "$examples/procedure.txt"; cat procedure; echo '  2. ranking Draw'; } > drawn
+expect_exit 0 timeout 60 "$PROGRAM" drawn close --scenarios --max-games 14
+
+# The draw breaks every tie, so in each combination a prize goes to one team for each of its seeds.
+shares=$(awk '/^[^ ].*\)$/ { n++ } / gets it in / { sum[n] += $5 }
+  END { print sum[1] / 16384, sum[2] / 16384, sum[3] / 16384 }' out)
+[ "$shares" = '1 2 2' ]

@@ -39,6 +39,13 @@ proof fn carrying_adds_one(earlier: [Pick], later: [Pick], at: Int) {
   if at < last { carrying_adds_one(earlier[..last], later[..last], at) }
 }
 
+pub proof fn numbers_differ(one: [Pick], other: [Pick]) {
+  require one.size == other.size and number(one) == number(other)
+  claim one == other
+
+  if one.size > 0 { numbers_differ(one[..one.size - 1], other[..one.size - 1]) }
+}
+
 pub fn first(game_count: Size) -> List<Pick> {
   claim result.size == game_count and number(result) == 0
 

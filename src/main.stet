@@ -96,8 +96,14 @@ fn run(options: Options) -> u8 {
     }
   }
 
+  claim before print_scenarios(_, _) {
+    any load<Season>(_, _) returned loaded {
+      io.print_error.calls.size == if schedule.is_uneven(loaded) { 1 } else { 0 }
+    }
+  }
+
   // There's none after the report begins, or for input that's refused.
-  claim before io.print_error(_) { print_seeding never called }
+  claim before io.print_error(_) { print_seeding never called and print_scenarios never called }
   claim if fails BadInput(_) { io.print_error never called }
 
   procedure = load(options.procedure, procedure_file.parse)

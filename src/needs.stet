@@ -89,6 +89,11 @@ fn best_chances_first(season: Season, by_team: [Prospect]) -> List<Team> {
 // Passes the report on a team at a time, since it can be very long. Returns true if it shows an
 // open tie.
 pub fn write<E>(procedure: Procedure, season: Season, add: fn([u8]) fails E) -> Bool {
+  // Each prospect is worked out from the seedings of this procedure and season.
+  claim before prospects.prospect(_, _, all_endings, count) {
+    count == season.remaining.size and all_endings == prospects.endings(procedure, season)
+  }
+
   game_count = season.remaining.size
   endings = prospects.endings(procedure, season)
   add("Scenarios, with {game_count.with_noun("game")} left\n")

@@ -38,14 +38,8 @@ pub proof fn ways_decide(picks: [Pick], found: [Way], holds: [Bool]) {
   require holds.size == 1 << picks.size and are_the_ways(found, holds, picks.size)
   claim holds[number(picks)] == any way in found { meets(picks, way) }
 
-  prove picks.size < 64
-
   if holds[number(picks)] {
     results = picks.map(pick => some(pick))
-    prove every other: List<Pick> {
-      if meets(other, results) { other == picks }
-    }
-
     meets_a_way(picks, results, found, holds)
   }
 }
@@ -56,7 +50,6 @@ pub fn find(holds: [Bool], game_count: Size) -> List<Way> {
   proved require holds.size == 1 << game_count
   claim are_the_ways(result, holds, game_count)
 
-  prove game_count < 64
   if not holds.has(true) {
     prove every way: Way {
       if way.size == game_count { not is_way(way, holds) }
@@ -67,15 +60,7 @@ pub fn find(holds: [Bool], game_count: Size) -> List<Way> {
     return []
   }
 
-  if not holds.has(false) {
-    prove every way: Way {
-      if way.size == game_count { is_way(way, holds) == (way == List.filled(game_count, none)) }
-    } by {
-      only_the_empty_way(way, holds)
-    }
-
-    return [List.filled(game_count, none)]
-  }
+  if not holds.has(false) { return [List.filled(game_count, none)] }
 
   half = holds.size / 2
   after_first = List.filled_by(half, earlier => holds[2 * earlier])
@@ -86,17 +71,17 @@ pub fn find(holds: [Bool], game_count: Size) -> List<Way> {
   if_first = needing(after_first, after_both, free, game_count - 1)
   if_second = needing(after_second, after_both, free, game_count - 1)
   found = followed_by(free, none) + followed_by(if_first, :first) + followed_by(if_second, :second)
-  prove is_after(after_first, holds, :first)
-  prove is_after(after_second, holds, :second)
+
+  // The three lists are the three cases of `way_after`, one for each thing that a way can ask of
+  // the last game.
   prove is_after(after_both, holds, none)
+    and is_after(after_first, holds, :first)
+    and is_after(after_second, holds, :second)
   prove every way: Way {
     if way.size == game_count { found.has(way) == is_way(way, holds) }
   } by {
     spec earlier = way[..game_count - 1]
-    prove way == earlier + [way[game_count - 1]]
     way_after(earlier, none, after_both, after_both, holds)
-    way_after(earlier, :first, after_first, after_both, holds)
-    way_after(earlier, :second, after_second, after_both, holds)
   }
 
   found

@@ -13,22 +13,11 @@ proof fn ending_in(picks: [Pick], pick: Pick, way: [Pick?], last: Pick?) {
   claim meets(picks + [pick], way + [last])
     == (meets(picks, way) and (last is none or last == pick))
   claim number(picks + [pick]) == 2 * number(picks) + if pick is :second { 1 } else { 0 }
-
-  prove (picks + [pick])[..picks.size] == picks
 }
 
 proof fn guarantees_after(way: [Pick?], last: Pick?, rest: [Bool], holds: [Bool]) {
   require way.size < 64 and is_after(rest, holds, last)
   claim guarantees(way + [last], holds) == guarantees(way, rest)
-
-  if guarantees(way, rest) {
-    prove every picks: List<Pick> {
-      if meets(picks, way + [last]) { holds.get(number(picks)) == true }
-    } by {
-      prove picks == picks[..way.size] + [picks[way.size]]
-      ending_in(picks[..way.size], picks[way.size], way, last)
-    }
-  }
 
   if guarantees(way + [last], holds) {
     prove every picks: List<Pick> {
@@ -48,22 +37,6 @@ proof fn way_after(way: [Pick?], last: Pick?, rest: [Bool], both: [Bool], holds:
     == (is_way(way, rest) and (last is none or not is_way(way, both)))
 
   guarantees_after(way, last, rest, holds)
-  guarantees_after(way, none, both, holds)
-  prove (way + [last]).with_item_at(way.size, none) == way + [none]
-  prove if guarantees(way, both) { guarantees(way, rest) }
-  prove every game in 0..way.size {
-    guarantees((way + [last]).with_item_at(game, none), holds)
-      == guarantees(way.with_item_at(game, none), rest)
-  } by {
-    prove (way + [last]).with_item_at(game, none) == way.with_item_at(game, none) + [last]
-    guarantees_after(way.with_item_at(game, none), last, rest, holds)
-  }
-
-  prove every game in 0..way.size {
-    if guarantees(way.with_item_at(game, none), both) {
-      guarantees(way.with_item_at(game, none), rest)
-    }
-  }
 }
 
 proof fn no_way(way: [Pick?], holds: [Bool]) {
@@ -71,14 +44,6 @@ proof fn no_way(way: [Pick?], holds: [Bool]) {
   claim not is_way(way, holds)
 
   prove meets(way.map(needed => needed else :first), way)
-}
-
-proof fn only_the_empty_way(way: [Pick?], holds: [Bool]) {
-  require holds.size == 1 << way.size and not holds.has(false)
-  claim is_way(way, holds) == every needed in way { needed is none }
-
-  prove guarantees(way, holds)
-  prove every game in 0..way.size { guarantees(way.with_item_at(game, none), holds) }
 }
 
 // Drops needless results until there are none.
@@ -94,8 +59,5 @@ proof fn meets_a_way(picks: [Pick], results: [Pick?], found: [Way], holds: [Bool
 
   if needless is some(game) {
     meets_a_way(picks, results.with_item_at(game, none), found, holds)
-  } else {
-    prove is_way(results, holds)
-    prove found.has(results)
   }
 }

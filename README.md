@@ -59,7 +59,8 @@ help* if one of its ways has only its own wins. If two teams have several games 
 other, a result gives its number among the games left, as in `Ash beats Elm (game 2)`.
 
 Here the exit code is 1 if the page shows an open tie. `--scenarios` is refused together with
-`--explain`, or with more games left than `--max-games` allows.
+`--explain`, or with more games left than `--max-games` allows. Fourteen teams with 14 games left take
+one or two seconds. Each further game about doubles the time, and the memory for the seedings.
 
 ## The results file
 
@@ -159,13 +160,25 @@ than they must, and that the other tests of opponents look at the right teams.
 Proved of the list, unless the output fails: each combination of winners is seeded once, by the same
 procedure, with the season's games and rankings and those winners. Printing it is only tested.
 
+Proved of `--scenarios`, on the seedings that the list is proved to use:
+- In each combination, a team counts as getting a prize just when every seed that it holds or shares
+  is in the prize, and as missing it just when none is. So no open tie can change either.
+- A team's outcome counts as settled just when it's the same in every combination.
+- For any other team, the counts are exact. Every way that's found guarantees its outcome and has no
+  needless result, and every such way is found. So a combination has the outcome if and only if it
+  meets one of the ways.
+
+Making the page from those answers is only tested. That includes the choice of prizes, the names, the
+order, that no way is printed twice, "needs no help" and the exit code.
+
 Proved of the warning: it's given once, before the report, if two teams have different numbers of
 games, and never if they don't or the input is refused. What it says is only tested, and so is that
 it leaves the report and the exit code alone.
 
 The proofs begin after the files are read, and those of the seeding end with the order of the teams.
-They don't cover the seed numbers, the records that the reasoning shows or the counts of possible seeds.
-src/verdicts.stet and src/trails.stet define the terms that the claims use.
+They don't cover the seed numbers that are printed, the records that the reasoning shows or the counts
+of possible seeds. src/verdicts.stet, src/trails.stet and src/ways.stet define the terms that the
+claims use.
 
 Only tested, against a model that shares no code with the program:
 - Every line of the table and the reasoning, on 12,000 random conferences of up to 14 teams with
@@ -174,9 +187,11 @@ Only tested, against a model that shares no code with the program:
 - That neither names nor the order of the results file decide a seed. Both are shuffled in those runs.
 - The printed list, the possible seeds, `--explain` for every combination, the warning and the exit
   code, on 300 conferences with up to 4 games left. The list is also compared with 10 and 11 games left.
+- Every line of `--scenarios`, its warning and its exit code, on 600 conferences with random prizes
+  and up to 6 games left.
 
 Reading is also tested with every kind of line break, and with every kind of space as indentation.
 That a `#` before a digit is refused is tested at random places in random results files. Refusing
-other bad files, the layout of the tables and the exit code for lost output are tested on fixed
-cases. A few things are checked at run time, and would end the program with a panic: some indexes
-and sums, and lookups such as finding the tie that another waits on.
+other bad files, that prizes change no other report, the layout of the tables and the exit code for
+lost output are tested on fixed cases. A few things are checked at run time, and would end the program
+with a panic: some indexes and sums, and lookups such as finding the tie that another waits on.

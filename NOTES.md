@@ -59,4 +59,3 @@ None.
   range, even where that runs past the last seed.
 - An open tie that's wholly inside or outside each prize isn't shown by `--scenarios`, so it doesn't
   change the exit code. Nor does an open tie in the seeding so far.
-- "Needs no help" is only about the team's own wins. A way that needs one of its losses doesn't count.

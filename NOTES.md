@@ -1,10 +1,11 @@
 # Notes
 
 ## Open questions
-None.
+- Should an open tie give exit code 1 if it has just one eligible team, or none? It leaves no seed in
+  doubt, but nothing was said of the exit code, so for now it's reported like any other and gives 1.
 
 ## Rules that must always hold
-1. Every team is in the seeding exactly once.
+1. Every team is in the seeding exactly once, even if it takes no seed.
 2. A tiebreaker never puts a team above one with a better conference percentage.
 3. Percentages are compared exactly: teams stay tied if and only if their fractions are equal.
 4. A record among tied teams counts the games among the teams still tied, and no others.
@@ -19,6 +20,10 @@ None.
 11. No way is missing, so a team that meets none of a block's ways doesn't have that outcome.
 12. No team is said to get a prize, or to be out, where an open tie could change that.
 13. Prizes change no seed, and no report but that of `--scenarios`.
+14. An ineligible team never has a seed or a prize, even in an open tie. The others are seeded 1, 2,
+    3 and so on, with no gap.
+15. Marking a team as ineligible changes no record, and never reorders the teams.
+16. A results file with no `ineligible:` line is reported with a seed for every team.
 
 ## Other rules
 - A circular test is ties that need each other's order. They stop there, and later steps aren't
@@ -33,7 +38,7 @@ None.
 - Teams that are level are printed in alphabetical order, with accented letters after Z. That order
   decides nothing.
 - Team and ranking names match in any case, and so do a procedure's words. In the results file,
-  `teams:`, `ranking`, `beat` and `vs` are in lower case.
+  `teams:`, `ineligible:`, `ranking`, `beat` and `vs` are in lower case.
 - A team's name can't have a comma, a colon, a `#`, or the word `beat` or `vs` in lower case. So a
   name such as Atlanta Beat needs a capital in that word in its games too.
 - A game that's written twice counts twice. A score only says who won, and a level one is refused.
@@ -59,3 +64,10 @@ None.
   range, even where that runs past the last seed.
 - An open tie that's wholly inside or outside each prize isn't shown by `--scenarios`, so it doesn't
   change the exit code. Nor does an open tie in the seeding so far.
+- A file that leaves no team eligible is refused without a line number, as one with no teams is.
+- In an open tie, the eligible teams share their seeds and one account, and each ineligible team has
+  its own account. The rows stay in alphabetical order, and the accounts follow their first rows.
+- In the list of combinations, such a tie reads `- Ash = 1-2 Elm = Oak (unbroken tie)`. The seeds are
+  given again after an ineligible team, as in `1-2 Ash = - Elm = 1-2 Oak`.
+- The only eligible team in an open tie has its seed for certain. So it gets or misses each prize, and
+  its possible seeds don't call that seed tied.

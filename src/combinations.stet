@@ -85,6 +85,7 @@ pub fn Pick.game(self, fixture: Fixture) -> Game {
 pub spec fn is_ending(ended: Season, season: Season, picks: [Pick]) -> Bool {
   ended.names == season.names
     and ended.rankings == season.rankings
+    and identical(ended.ineligible, season.ineligible)
     and ended.remaining.size == 0
     and picks.size == season.remaining.size
     and ended.played.size == season.played.size + picks.size

@@ -5,6 +5,7 @@ import ./season { Fixture, Game, Ranking, Season }
 import ./source { Line, Mistake }
 
 const teams_prefix = "teams:"
+const ineligible_prefix = "ineligible:"
 
 // Each team, by the `unicode.name_key` of its name.
 type Roster { teams: Map<Text, Team> }
@@ -78,10 +79,23 @@ fn parse_ranking(roster: Roster, line: Line, name: Str, listed: Str) -> Ranking 
   Ranking { name, teams }
 }
 
+fn mark_ineligible(edit season: Season, roster: Roster, line: Line, listed: Str) {
+  for written in listed.split(',') {
+    name = written.trim()
+    check_name(line, name)
+    team = roster.find(line, name)
+    if season.ineligible.has(team) { fail line.mistake("\"{name}\" is already marked ineligible") }
+    season.ineligible.add(team)
+  }
+}
+
 fn add_line(edit season: Season, roster: Roster, line: Line) {
-  if line.text.cut(':') is (label, some(listed)) {
-    name = label.trim().strip_prefix("ranking ")
-      else fail line.mistake(`a line with a colon has to begin with "teams:" or "ranking NAME:"`)
+  if line.text.strip_prefix(ineligible_prefix) is some(listed) {
+    mark_ineligible(edit season, roster, line, listed)
+  } else if line.text.cut(':') is (label, some(listed)) {
+    name = label.trim().strip_prefix("ranking ") else fail line.mistake(
+      `a line with a colon has to begin with "teams:", "ineligible:" or "ranking NAME:"`
+    )
     if season.ranking(name) is not none { fail line.mistake("the ranking {name} is given twice") }
     season.rankings.push(parse_ranking(roster, line, name, listed))
   } else if line.text.cut_text(" beat ") is (left, some(right)) {
@@ -110,6 +124,10 @@ pub fn parse(file: Str) -> Season {
 
   for line in lines {
     if not line.text.starts_with(teams_prefix) { add_line(edit season, roster, line) }
+  }
+
+  if season.ineligible.size == season.names.size {
+    fail Mistake { line_number: none, message: "every team is ineligible, so none can be seeded" }
   }
 
   season

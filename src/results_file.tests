@@ -71,10 +71,43 @@ test "a name with an accent is one team, in any case and however it's encoded" {
 }
 
 test "the file's own words are only read in lower case" {
-  for line in ["Teams: Oak", "Ranking NET: Ash", "Ash BEAT Elm", "Ash VS Elm"] {
+  for line in ["Teams: Oak", "Ineligible: Ash", "Ranking NET: Ash", "Ash BEAT Elm", "Ash VS Elm"] {
     expect refusal(line) != "accepted"
   }
 
   expect parse("teams: Beat Poets, Elm\nElm beat Beat Poets").played
     == [Game { winner: 1, loser: 0 }]
+}
+
+test "ineligible teams are marked on any lines, by names that match as in games" {
+  season = parse("""
+    ineligible:ASH   state, san jose\u{301}  # on probation
+    teams: Oak, Ash State, San Jos\u{e9}, Elm
+    Oak beat Elm
+      ineligible: oak
+    """)
+
+  expect season.ineligible == Set.of([0, 2, 3])
+  expect season.played == [Game { winner: 2, loser: 1 }]
+}
+
+test "a wrong list of ineligible teams is refused" {
+  expect refusal("ineligible:{each("", " Ash,", ", Ash", " # Ash")}") == "a team's name is missing"
+  expect refusal("ineligible: Oak") == `"Oak" isn't on a "teams:" line`
+  expect refusal("ineligible: Ash, ASH") == `"ASH" is already marked ineligible`
+  expect refusal("ineligible: Ash\nineligible: Elm, ash") == `"ash" is already marked ineligible`
+}
+
+test "a file has to leave a team eligible" {
+  expect parse("teams: Ash, Elm\nineligible: Elm{each(", ", "\nineligible: ")}Ash") fails Mistake {
+    line_number: none,
+    message: "every team is ineligible, so none can be seeded",
+  }
+
+  expect parse("ineligible: Ash") fails Mistake { line_number: none, .. }
+}
+
+test "a team or a ranking that's named ineligible marks nobody" {
+  season = parse("teams: ineligible, Elm\nineligible beat Elm\nranking ineligible: Elm")
+  expect season.ineligible.is_empty()
 }

@@ -17,6 +17,8 @@ pub data Season {
   played: List<Game> = [],
   remaining: List<Fixture> = [],
   rankings: List<Ranking> = [],
+  // These play and are put in order like the rest, but take no seed.
+  ineligible: Set<Team> = Set(),
 }
 
 pub data Record { wins: Size, losses: Size }

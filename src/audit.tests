@@ -48,6 +48,10 @@ fn seed_span(first: Int, count: Int) -> Text {
   if count > 1 { "{first}-{first + count - 1}" } else { "{first}" }
 }
 
+fn span_of(seeds: [Int]) -> Text {
+  if seeds.is_empty() { "-" } else { seed_span(seeds[0], seeds.size) }
+}
+
 fn won_lost(world: World, team: Int, others: [Int]) -> Text {
   "{wins(world, [team], others)}-{wins(world, others, [team])}"
 }
@@ -169,10 +173,16 @@ fn verdict(world: World, kind: Kind, visit: Visit) -> Text {
   match visit.answer {
     :decided(drops) if drops.sum() == 0 => "Nobody separates."
     :decided(drops) => {
+      var after = copy visit.seeds
+      for index, team in visit.tied { after[team] += drops[index] }
       clauses = Set.of(drops).keys().sorted().map(drop => {
         teams = dropped_by(visit, drops, drop)
-        verb = if teams.size > 1 { "stay tied for seeds" } else { "takes seed" }
-        "{named(world, teams)} {verb} {seed_span(visit.seeds[teams[0]] + drop, teams.size)}"
+        verb = if teams.size > 1 { "stay tied for" } else { "takes" }
+        match model.given_seeds(world, after, after[teams[0]], teams) {
+          [] => "{named(world, teams)} {verb} no seed"
+          [seed] => "{named(world, teams)} {verb} seed {seed}"
+          [first, .., last] => "{named(world, teams)} {verb} seeds {first}-{last}"
+        }
       })
 
       "{clauses.join("; ")}."
@@ -225,11 +235,18 @@ fn why_open(world: World, standings: Standings, tied: [Int]) -> Text {
   "UNBROKEN TIE: {reason}."
 }
 
-fn Page.expect_account(edit self, world: World, standings: Standings, tied: [Int]) {
-  team = tied[0]
-  holders = tied.map(own => "{world.names[own]} ({won_lost(world, own, world.teams())})")
-  title = if tied.size > 1 { "Seeds" } else { "Seed" }
-  @expect_line("{title} {seed_span(standings.seeds[team], tied.size)}: {in_words(holders)}")
+// The account is that of `subjects`, who are some or all of the teams in one place.
+fn Page.expect_account(edit self, world: World, standings: Standings, subjects: [Int]) {
+  team = subjects[0]
+  tied = standings.holders(standings.seeds[team])
+  holders = subjects.map(own => "{world.names[own]} ({won_lost(world, own, world.teams())})")
+  title = match standings.given(world, team) {
+    [] => "Ineligible"
+    [seed] => "Seed {seed}"
+    [first, .., last] => "Seeds {first}-{last}"
+  }
+
+  @expect_line("{title}: {in_words(holders)}")
 
   percentage = share(world, team, world.teams())
   level = world.teams().filter(other => share(world, other, world.teams()) == percentage)
@@ -259,7 +276,7 @@ pub fn Page.expect_seeding(edit self, world: World, standings: Standings) {
   for tied in lineup(world, standings) {
     for team in tied {
       @expect_row([
-        seed_span(standings.seeds[team], tied.size),
+        span_of(standings.given(world, team)),
         world.names[team],
         won_lost(world, team, world.teams()),
         decided_by(world, standings, team),
@@ -268,8 +285,10 @@ pub fn Page.expect_seeding(edit self, world: World, standings: Standings) {
   }
 
   for tied in lineup(world, standings) {
-    @expect_line("")
-    @expect_account(world, standings, tied)
+    for _, subjects in tied.group_by(team => if world.ineligible.has(team) { team } else { -1 }) {
+      @expect_line("")
+      @expect_account(world, standings, subjects)
+    }
   }
 }
 

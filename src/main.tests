@@ -533,6 +533,290 @@ test "--scenarios is refused with too many games left, or with --explain" with s
   })
 }
 
+const full_procedure = """
+  for any tie:
+    1. record among tied teams
+    2. record against each other team, taking ties together
+    3. ranking Draw
+    when a team separates, start over
+  """
+
+test "an ineligible team takes no seed, but its games still break a tie" with scenarios {
+  season = """
+    teams: Ash, Elm, Fir, Oak
+    Ash beat Elm
+    Ash beat Elm
+    Ash beat Oak
+    Oak beat Ash
+    Ash beat Fir
+    Ash beat Fir
+    Elm beat Oak
+    Oak beat Elm
+    Elm beat Fir
+    Elm beat Fir
+    Oak beat Fir
+    Fir beat Oak
+    ranking Draw: Elm, Oak, Fir, Ash
+    ineligible: Ash
+    """
+
+  stdout = """
+    Final seeding
+
+    Seed  Team  Record  Decided by
+       -  Ash      5-1  Conference record
+       1  Oak      3-3  Step 2 for any tie
+       2  Elm      3-3  Step 2 for any tie
+       3  Fir      1-5  Conference record
+
+    Ineligible: Ash (5-1)
+      No other team has a conference percentage of 5/6.
+
+    Seed 1: Oak (3-3)
+      Elm and Oak share a conference percentage of 1/2.
+      Step 1 for any tie: record among tied teams
+        Elm 1-1 (1/2), Oak 1-1 (1/2).
+        Nobody separates.
+      Step 2 for any tie: record against each other team, taking ties together
+        Against Ash: Elm 0-2 (0), Oak 1-1 (1/2).
+        Oak takes seed 1; Elm takes seed 2.
+
+    Seed 2: Elm (3-3)
+      Elm and Oak share a conference percentage of 1/2.
+      Step 1 for any tie: record among tied teams
+        Elm 1-1 (1/2), Oak 1-1 (1/2).
+        Nobody separates.
+      Step 2 for any tie: record against each other team, taking ties together
+        Against Ash: Elm 0-2 (0), Oak 1-1 (1/2).
+        Oak takes seed 1; Elm takes seed 2.
+
+    Seed 3: Fir (1-5)
+      No other team has a conference percentage of 1/6.
+
+    """
+
+  with_files(full_procedure, season, () => {
+    expect run_command("p r") == CommandResult { stdout }
+  })
+}
+
+test "an ineligible team takes part in a tie like any other" with scenarios {
+  season = """
+    ineligible: ELM
+    teams: Ash, Elm, Fir, Oak, Yew
+    Ash beat Elm
+    Ash beat Elm
+    Ash beat Fir
+    Fir beat Ash
+    Oak beat Ash
+    Oak beat Ash
+    Yew beat Ash
+    Ash beat Yew
+    Elm beat Fir
+    Fir beat Elm
+    Elm beat Oak
+    Elm beat Oak
+    Elm beat Yew
+    Yew beat Elm
+    Fir beat Oak
+    Fir beat Oak
+    Yew beat Fir
+    Fir beat Yew
+    Oak beat Yew
+    Oak beat Yew
+    """
+
+  stdout = """
+    Final seeding
+
+    Seed  Team  Record  Decided by
+       1  Fir      5-3  Conference record
+       2  Ash      4-4  Step 1 for any tie
+       -  Elm      4-4  Step 1 for any tie
+       3  Oak      4-4  Step 2 for any tie
+       4  Yew      3-5  Conference record
+
+    Seed 1: Fir (5-3)
+      No other team has a conference percentage of 5/8.
+
+    Seed 2: Ash (4-4)
+      Ash, Elm and Oak share a conference percentage of 1/2.
+      Step 1 for any tie: record among tied teams
+        Ash 2-2 (1/2), Elm 2-2 (1/2), Oak 2-2 (1/2).
+        Nobody separates. The results are circular: Ash over Elm over Oak over Ash.
+      Step 2 for any tie: record against each other team, taking ties together
+        Against Fir: Ash 1-1 (1/2), Elm 1-1 (1/2), Oak 0-2 (0).
+        Ash and Elm stay tied for seed 2; Oak takes seed 3.
+        Ash and Elm start over.
+      Step 1 for any tie: record among tied teams
+        Ash 2-0 (1), Elm 0-2 (0).
+        Ash takes seed 2; Elm takes no seed.
+
+    Ineligible: Elm (4-4)
+      Ash, Elm and Oak share a conference percentage of 1/2.
+      Step 1 for any tie: record among tied teams
+        Ash 2-2 (1/2), Elm 2-2 (1/2), Oak 2-2 (1/2).
+        Nobody separates. The results are circular: Ash over Elm over Oak over Ash.
+      Step 2 for any tie: record against each other team, taking ties together
+        Against Fir: Ash 1-1 (1/2), Elm 1-1 (1/2), Oak 0-2 (0).
+        Ash and Elm stay tied for seed 2; Oak takes seed 3.
+        Ash and Elm start over.
+      Step 1 for any tie: record among tied teams
+        Ash 2-0 (1), Elm 0-2 (0).
+        Ash takes seed 2; Elm takes no seed.
+
+    Seed 3: Oak (4-4)
+      Ash, Elm and Oak share a conference percentage of 1/2.
+      Step 1 for any tie: record among tied teams
+        Ash 2-2 (1/2), Elm 2-2 (1/2), Oak 2-2 (1/2).
+        Nobody separates. The results are circular: Ash over Elm over Oak over Ash.
+      Step 2 for any tie: record against each other team, taking ties together
+        Against Fir: Ash 1-1 (1/2), Elm 1-1 (1/2), Oak 0-2 (0).
+        Ash and Elm stay tied for seed 2; Oak takes seed 3.
+
+    Seed 4: Yew (3-5)
+      No other team has a conference percentage of 3/8.
+
+    """
+
+  with_files(full_procedure, season, () => {
+    expect run_command("p r") == CommandResult { stdout }
+  })
+}
+
+test "--explain passes over ineligible teams, who can be tied for no seed" with scenarios {
+  season = """
+    ineligible: Elm
+    teams: Ash, Elm, Fir, Oak, Yew
+    Ash beat Elm
+    Ash beat Fir
+    Fir beat Ash
+    Oak beat Ash
+    Oak beat Ash
+    Yew beat Ash
+    Ash beat Yew
+    Elm beat Fir
+    Fir beat Elm
+    Elm beat Oak
+    Elm beat Oak
+    Elm beat Yew
+    Yew beat Elm
+    Fir beat Oak
+    Fir beat Oak
+    Yew beat Fir
+    Fir beat Yew
+    Oak beat Yew
+    Oak beat Yew
+    Elm vs Ash
+    ineligible: Ash  # new to the division
+    """
+
+  stdout = """
+    Seeding for B: Ash over Elm
+
+    Seed  Team  Record  Decided by
+       1  Fir      5-3  Conference record
+       -  Ash      4-4  Step 1 for any tie
+       -  Elm      4-4  Step 1 for any tie
+       2  Oak      4-4  Step 2 for any tie
+       3  Yew      3-5  Conference record
+
+    Seed 1: Fir (5-3)
+      No other team has a conference percentage of 5/8.
+
+    Ineligible: Ash (4-4)
+      Ash, Elm and Oak share a conference percentage of 1/2.
+      Step 1 for any tie: record among tied teams
+        Ash 2-2 (1/2), Elm 2-2 (1/2), Oak 2-2 (1/2).
+        Nobody separates. The results are circular: Ash over Elm over Oak over Ash.
+      Step 2 for any tie: record against each other team, taking ties together
+        Against Fir: Ash 1-1 (1/2), Elm 1-1 (1/2), Oak 0-2 (0).
+        Ash and Elm stay tied for no seed; Oak takes seed 2.
+        Ash and Elm start over.
+      Step 1 for any tie: record among tied teams
+        Ash 2-0 (1), Elm 0-2 (0).
+        Ash takes no seed; Elm takes no seed.
+
+    Ineligible: Elm (4-4)
+      Ash, Elm and Oak share a conference percentage of 1/2.
+      Step 1 for any tie: record among tied teams
+        Ash 2-2 (1/2), Elm 2-2 (1/2), Oak 2-2 (1/2).
+        Nobody separates. The results are circular: Ash over Elm over Oak over Ash.
+      Step 2 for any tie: record against each other team, taking ties together
+        Against Fir: Ash 1-1 (1/2), Elm 1-1 (1/2), Oak 0-2 (0).
+        Ash and Elm stay tied for no seed; Oak takes seed 2.
+        Ash and Elm start over.
+      Step 1 for any tie: record among tied teams
+        Ash 2-0 (1), Elm 0-2 (0).
+        Ash takes no seed; Elm takes no seed.
+
+    Seed 2: Oak (4-4)
+      Ash, Elm and Oak share a conference percentage of 1/2.
+      Step 1 for any tie: record among tied teams
+        Ash 2-2 (1/2), Elm 2-2 (1/2), Oak 2-2 (1/2).
+        Nobody separates. The results are circular: Ash over Elm over Oak over Ash.
+      Step 2 for any tie: record against each other team, taking ties together
+        Against Fir: Ash 1-1 (1/2), Elm 1-1 (1/2), Oak 0-2 (0).
+        Ash and Elm stay tied for no seed; Oak takes seed 2.
+
+    Seed 3: Yew (3-5)
+      No other team has a conference percentage of 3/8.
+
+    """
+
+  with_files(full_procedure, season, () => {
+    expect run_command("p r --explain B") == CommandResult { stdout }
+  })
+}
+
+test "an open tie is still reported, and gives its ineligible team no seed" with scenarios {
+  stdout = """
+    Final seeding
+
+    Seed  Team  Record  Decided by
+     1-2  A        1-1  UNBROKEN TIE
+       -  B        1-1  UNBROKEN TIE
+     1-2  C        1-1  UNBROKEN TIE
+
+    Seeds 1-2: A (1-1) and C (1-1)
+      A, B and C share a conference percentage of 1/2.
+      UNBROKEN TIE: the procedure has no section for 3 teams. No winner is picked.
+
+    Ineligible: B (1-1)
+      A, B and C share a conference percentage of 1/2.
+      UNBROKEN TIE: the procedure has no section for 3 teams. No winner is picked.
+
+    """
+
+  with_files("for 2 teams:\n1. ranking Draw", results("AB BC CA") + "ineligible: B", () => {
+    expect run_command("p r") == CommandResult { exit_code: 1, stdout }
+  })
+}
+
+test "an open tie is reported even if it leaves no seed in doubt" with scenarios {
+  expect_open_tie(head_to_head, results("AB BA") + "ineligible: A", [
+    "   -  A        1-1  UNBROKEN TIE\n   1  B        1-1  UNBROKEN TIE\n",
+    "\nIneligible: A (1-1)\n",
+    "\nSeed 1: B (1-1)\n",
+  ])
+  expect_open_tie(head_to_head, results("AB BA AC BC") + "ineligible: A, B", [
+    "\nIneligible: A (2-1)\n",
+    "\nIneligible: B (2-1)\n",
+    "\nSeed 1: C (0-2)\n",
+  ])
+}
+
+test "a wrong ineligible line is refused, and so is a file with no eligible team" with scenarios {
+  with_files(full_procedure, "", () => {
+    write_file("r", "teams: Ash, Elm, Oak\nineligible: Ash\nAsh beat Elm\nineligible: Oak, ash\n")
+    expect run_command("p r") == refused(`r:4: "ash" is already marked ineligible`)
+    write_file("r", "teams: Ash, Elm, Fir\nineligible: Fir\nineligible: Oak\nAsh beat Elm\n")
+    expect run_command("p r") == refused(`r:3: "Oak" isn't on a "teams:" line`)
+    write_file("r", "teams: Ash, Elm\nineligible: Elm, Ash\nAsh beat Elm\n")
+    expect run_command("p r") == refused("r: every team is ineligible, so none can be seeded")
+  })
+}
+
 // Checks a run's exit code and the seeding that it prints first, and returns the rest of its
 // output.
 fn checked_run(arguments: Str, heading: Str, world: World) -> Page {

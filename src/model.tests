@@ -114,6 +114,20 @@ fn judge(world: World, kind: Kind, tied: [Int], seeds: [Int]) -> Answer {
   })
 }
 
+// The model's seeds put all the teams in order. These are the ones that `tied` is really given,
+// if it starts at `start` in that order: the ineligible teams are passed over, and leave no gap.
+pub fn given_seeds(world: World, seeds: [Int], start: Int, tied: [Int]) -> List<Int> {
+  passed_over = world.ineligible.count(team => seeds[team] < start)
+  takers = tied.size - world.ineligible.count(team => tied.has(team))
+  numbers(takers).map(offset => start - passed_over + offset)
+}
+
+// The seeds that a team holds or shares in the end.
+pub fn Standings.given(self, world: World, team: Int) -> List<Int> {
+  if world.ineligible.has(team) { return [] }
+  given_seeds(world, @seeds, @seeds[team], @holders(@seeds[team]))
+}
+
 // A step that a team went through.
 pub data Visit {
   section: Int,

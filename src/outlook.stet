@@ -28,7 +28,7 @@ fn fixture_table(season: Season) -> Text {
 
 fn place_text(season: Season, places: [Place], index: Size) -> Text {
   own = places[index]
-  range = seed_range(first_seed(places, index), own.teams.size)
+  range = seed_range(first_seed(season, places, index), own.teams.size)
   text = "{range} {own.teams.map(team => season.names[team]).join(" = ")}"
   if not own.is_tie() { return text }
   if waiting_circle(places, index) is none {
@@ -77,7 +77,7 @@ pub fn write<E>(procedure: Procedure, season: Season, add: fn([u8]) fails E) {
 
     for index, own in places {
       for team in own.teams {
-        tallies[team].increment((first_seed(places, index), own.teams.size))
+        tallies[team].increment((first_seed(season, places, index), own.teams.size))
       }
     }
 

@@ -1,7 +1,7 @@
 // A place in the standings, and the reasoning that led to it.
 import ./groups { Group, Team }
 import ./procedure { Action, Position }
-import ./season { Record }
+import ./season { Record, Season }
 
 pub type Records = Map<Team, Record>
 
@@ -40,7 +40,7 @@ pub type Status =
   | no_section
   | out_of_steps
 
-// One team with its seed, or several that share a run of seeds.
+// One team, or several that are tied. The eligible ones share a run of seeds.
 pub data Place {
   teams: Group,
   tier: Size,  // Places have the same tier if they have the same conference percentage.
@@ -50,8 +50,9 @@ pub data Place {
 
 pub fn Place.is_tie(self) -> Bool { @teams.size > 1 }
 
-pub fn first_seed(places: [Place], index: Size) -> Int {
-  1 + places[..index].sum(above => above.teams.size)
+// The next seed to be given, after those of the places above `index`.
+pub fn first_seed(season: Season, places: [Place], index: Size) -> Int {
+  1 + places[..index].sum(above => season.seed_count(above.teams))
 }
 
 // If the tie at `index` waits on itself through other ties, returns those, in the order that each

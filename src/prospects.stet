@@ -24,18 +24,18 @@ spec fn is_ending_of(seeds: [Seeds], places: [Place], team_count: Int) -> Bool {
   seeds.size == team_count and every team, own in seeds { has_seeds(places, team, own) }
 }
 
-fn seeds_of(places: [Place], team: Team) -> Seeds {
+fn seeds_of(season: Season, places: [Place], team: Team) -> Seeds {
   claim has_seeds(places, team, result)
 
   index = places.find_where(own => own.teams.has(team)) else panic("every team has a place")
-  first = first_seed(places, index)
+  first = first_seed(season, places, index)
   Seeds { first, last: first + places[index].teams.size - 1 }
 }
 
-fn ending(places: [Place], team_count: Size) -> Ending {
-  claim is_ending_of(result, places, team_count)
+fn ending(season: Season, places: [Place]) -> Ending {
+  claim is_ending_of(result, places, season.names.size)
 
-  List.filled_by(team_count, team => seeds_of(places, team))
+  List.filled_by(season.names.size, team => seeds_of(season, places, team))
 }
 
 // Returns one for each combination, in the order of the list.
@@ -71,7 +71,7 @@ pub fn endings(procedure: Procedure, season: Season) -> List<Ending> {
     }
 
     places = seeding.seed(procedure, played_out(season, picks))
-    found.push(ending(places, season.names.size))
+    found.push(ending(season, places))
     if not combinations.advance(edit picks) { return found }
   }
 }

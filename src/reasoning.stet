@@ -1,5 +1,5 @@
 // Puts a place's trail into words. Each seed's account stands alone, so that it can be quoted.
-import ./groups { Group }
+import ./groups { Group, Team }
 import ./place { Evidence, Place, Records, Turn, first_seed, waiting_circle }
 import ./procedure { Action, Procedure }
 import ./season { Season }
@@ -33,8 +33,9 @@ fn separation_text(season: Season, parts: [Group], first: Int) -> Text {
   var clauses = List<Text>(), seed = first
   for teams in parts {
     verb = if teams.size == 1 { "takes" } else { "stay tied for" }
-    clauses.push("{names(season, teams)} {verb} {seeds(seed, teams.size)}")
-    seed += teams.size
+    count = season.seed_count(teams)
+    clauses.push("{names(season, teams)} {verb} {seeds(seed, count)}")
+    seed += count
   }
 
   "{clauses.join("; ")}."
@@ -93,7 +94,7 @@ fn why_waiting(season: Season, places: [Place], index: Size, awaited: Group) -> 
   "CIRCULAR TEST: the order of {own} needs {links}that of {own}."
 }
 
-// Returns none for a team that has its seed.
+// Returns none for a team that isn't tied.
 fn why_open(season: Season, places: [Place], index: Size) -> Text? {
   own = places[index]
   match own.status {
@@ -106,14 +107,35 @@ fn why_open(season: Season, places: [Place], index: Size) -> Text? {
   }
 }
 
+fn with_record(season: Season, team: Team) -> Text {
+  "{season.names[team]} ({season.conference_record(team)})"
+}
+
+// A place's eligible teams share one account, and each of the others has its own.
+fn headings(season: Season, own: Place, first: Int) -> List<Text> {
+  eligible = own.teams.filter(team => season.is_eligible(team))
+  var found = List<Text>()
+  for team in own.teams {
+    if not season.is_eligible(team) {
+      found.push("Ineligible: {with_record(season, team)}")
+    } else if team == eligible[0] {
+      title = if eligible.size == 1 { "Seed" } else { "Seeds" }
+      holders = eligible.map(holder => with_record(season, holder))
+      found.push("{title} {seed_range(first, eligible.size)}: {joined(holders)}")
+    }
+  }
+
+  found
+}
+
 pub fn explain(procedure: Procedure, season: Season, places: [Place], index: Size) -> Text {
   own = places[index]
   var lines: List<Text> = [conference_line(season, own)]
   for turn in own.trail { lines.append(turn_lines(procedure, season, turn, own)) }
   if why_open(season, places, index) is some(reason) { lines.push("{reason} No winner is picked.") }
 
-  title = if own.teams.size == 1 { "Seed" } else { "Seeds" }
-  range = seed_range(first_seed(places, index), own.teams.size)
-  holders = own.teams.map(team => "{season.names[team]} ({season.conference_record(team)})")
-  "{title} {range}: {joined(holders)}\n" + lines.map(line => "  {line}\n").join("")
+  body = lines.map(line => "  {line}\n").join("")
+  headings(season, own, first_seed(season, places, index))
+    .map(heading => "{heading}\n{body}")
+    .join("\n")
 }

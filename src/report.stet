@@ -4,7 +4,7 @@ import ./place { Place, first_seed, waiting_circle }
 import ./procedure { Procedure }
 import ./reasoning
 import ./season { Season }
-import ./wording { seed_range, step_name }
+import ./wording { seed_label, step_name }
 
 fn decided_by(procedure: Procedure, places: [Place], index: Size) -> Text {
   own = places[index]
@@ -17,10 +17,12 @@ fn decided_by(procedure: Procedure, places: [Place], index: Size) -> Text {
 fn seed_table(procedure: Procedure, season: Season, places: [Place]) -> Text {
   var rows: List<List<Text>> = [["Seed", "Team", "Record", "Decided by"]]
   for index, own in places {
-    range = seed_range(first_seed(places, index), own.teams.size)
+    first = first_seed(season, places, index)
+    count = season.seed_count(own.teams)
     reason = decided_by(procedure, places, index)
     for team in own.teams {
-      rows.push([range, season.names[team], "{season.conference_record(team)}", reason])
+      label = seed_label(season, team, first, count)
+      rows.push([label, season.names[team], "{season.conference_record(team)}", reason])
     }
   }
 

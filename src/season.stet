@@ -56,6 +56,11 @@ pub fn Season.teams(self) -> Group {
   List.filled_by(@names.size, team => Team(team))
 }
 
+pub fn Season.is_eligible(self, team: Team) -> Bool { not @ineligible.has(team) }
+
+// How many seeds these teams take between them.
+pub fn Season.seed_count(self, teams: [Team]) -> Size { teams.count(team => @is_eligible(team)) }
+
 pub fn Season.ranking(self, name: Str) -> read Ranking? {
   @rankings.first_where(ranking => unicode.name_key(ranking.name) == unicode.name_key(name))
 }

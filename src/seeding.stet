@@ -165,7 +165,7 @@ fn take_step(
   turn = Turn {
     position,
     teams: tie.teams,
-    first_seed: first_seed(places, index),
+    first_seed: first_seed(season, places, index),
     finding: Frozen.of(finding),
   }
 

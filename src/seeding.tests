@@ -178,9 +178,54 @@ test "ties that wait on each other match the model's, in circles of every length
   expect outside >= 20
 }
 
+test "the seeds and their reasoning match the model's when some teams are ineligible" {
+  set_time_limit(120s)
+  var rng = random.new(3)
+  var unseen: List<Text> = ["takes no seed", "tied for no seed", "tied for seed ", "tied for seeds"]
+  for round in 0..3000 {
+    world = if round % 4 == 0 { tangled_world(edit rng) } else { random_world(edit rng) }
+    (_, report) = checked_seeding(world.with_ineligible(edit rng), edit rng)
+    unseen.retain(phrase => not report.contains(phrase))
+  }
+
+  expect unseen == []
+}
+
+// Each row of the table, as its seed and the rest of its words.
+fn table_rows(procedure: Procedure, season: Season) -> List<(Text, Text)> {
+  report = seeding_report(procedure, season, seed(procedure, season))
+  report.lines()[1..=season.names.size].map(line => {
+    words = line.words().list()
+    ("{words[0]}", words[1..].join(" "))
+  })
+}
+
+// This uses no model: it compares the table with the one for the same file without its marks.
+test "marking teams changes only the table's seeds, and leaves no gap" (start: u32) {
+  var rng = random.new(start)
+  world = random_world(edit rng).with_ineligible(edit rng)
+  procedure = procedure_file.parse(world.procedure_text(edit rng))
+  unmarked = World { ..world, ineligible: [] }
+  before = table_rows(procedure, results_file.parse(unmarked.results_text(edit rng)))
+  after = table_rows(procedure, results_file.parse(world.results_text(edit rng)))
+  expect after.map(row => row.1) == before.map(row => row.1)
+
+  for (label, rest) in after {
+    expect (label == "-") == world.ineligible.any(team => rest.starts_with(world.names[team]))
+  }
+
+  var next = 1
+  for sharing in after.map(row => row.0).filter(label => label != "-").chunks_by(label => label) {
+    expect sharing[0]
+      == if sharing.size == 1 { "{next}" } else { "{next}-{next + sharing.size - 1}" }
+    next += sharing.size
+  }
+}
+
 // With `stet test --for`, this goes on to conferences that no earlier run has seen.
 test "any drawn conference matches the model" (start: u32) {
   var rng = random.new(start)
   _ = checked_seeding(random_world(edit rng), edit rng)
   _ = checked_seeding(tangled_world(edit rng), edit rng)
+  _ = checked_seeding(random_world(edit rng).with_ineligible(edit rng), edit rng)
 }

@@ -16,7 +16,13 @@ pub fn seed_range(first: Int, count: Int) -> Text {
   if count == 1 { "{first}" } else { "{first}-{first + (count - 1)}" }
 }
 
+// What's shown beside a team's name, if the seeds of its place begin at `first`.
+pub fn seed_label(season: Season, team: Team, first: Int, count: Int) -> Text {
+  if season.is_eligible(team) { seed_range(first, count) } else { "-" }
+}
+
 pub fn seeds(first: Int, count: Int) -> Text {
+  if count == 0 { return "no seed" }
   "{if count == 1 { "seed" } else { "seeds" }} {seed_range(first, count)}"
 }
 
@@ -27,6 +33,7 @@ pub fn step_name(procedure: Procedure, at: Position) -> Text {
 expect joined(["a"]) == "a"
 expect joined(["a", "b"]) == "a and b"
 expect joined(["a", "b", "c"]) == "a, b and c"
+expect seeds(2, 0) == "no seed"
 expect seeds(2, 1) == "seed 2"
 expect seeds(2, 3) == "seeds 2-4"
 expect seeds(1, Int.max_value()) == "seeds 1-{Int.max_value()}"

@@ -41,6 +41,7 @@ pub data World {
   rankings: Map<Kind, List<Int>>,
   chapters: List<Chapter>,
   fixtures: List<(Int, Int)> = [],  // The games that are left.
+  ineligible: List<Int> = [],
 }
 
 pub fn numbers(count: Size) -> List<Int> { List.filled_by(count, number => Int(number)) }
@@ -231,6 +232,15 @@ pub fn World.with_games_left(self, edit rng: random.Rng, at_most: Size) -> World
   World { ..self, games, fixtures: left.map(((one, other)) => random_game(edit rng, one, other)) }
 }
 
+// Marks at least one team and leaves at least one, unless there's only one.
+pub fn World.with_ineligible(self, edit rng: random.Rng) -> World {
+  if @names.size == 1 { return self }
+  var teams = @teams()
+  rng.shuffle(edit teams)
+  teams.truncate(if rng.below(2) == 0 { 1 } else { 1 + rng.below(@names.size - 1) })
+  World { ..self, ineligible: teams }
+}
+
 // In a code, A means that the team that's named first wins.
 pub fn World.outcomes(self, code: Str) -> List<(Int, Int)> {
   numbers(@fixtures.size).map(index => {
@@ -294,6 +304,10 @@ pub fn World.results_text(self, edit rng: random.Rng) -> Text {
 
   for kind, order in @rankings {
     lines.push("ranking {kind.ranking_name()}: {order.map(team => @names[team]).join(", ")}")
+  }
+
+  for teams in @ineligible.chunks(2) {
+    lines.push("ineligible: {teams.map(team => @names[team].upper_ascii()).join(", ")}")
   }
 
   rng.shuffle(edit lines)

@@ -315,8 +315,11 @@ pub fn combination_title(world: World, code: Str) -> Text {
 
 fn short_seeding(world: World, standings: Standings) -> Text {
   entries = lineup(world, standings).map(tied => {
-    span = seed_span(standings.seeds[tied[0]], tied.size)
-    entry = "{span} {tied.map(team => world.names[team]).join(" = ")}"
+    runs = tied.chunks_by(team => if world.ineligible.has(team) { team } else { -1 }).map(run => {
+      "{span_of(standings.given(world, run[0]))} {run.map(team => world.names[team]).join(" = ")}"
+    })
+
+    entry = runs.join(" = ")
     if standings.circle(tied[0]) is not none { return "{entry} (circular test)" }
     if tied.size > 1 { "{entry} (unbroken tie)" } else { entry }
   })
@@ -326,12 +329,14 @@ fn short_seeding(world: World, standings: Standings) -> Text {
 
 // The teams with the best chances come first.
 fn Page.expect_possible_seeds(edit self, world: World, endings: [Standings]) {
-  spans = world.teams().map(team => endings.map(ending => {
-    (ending.seeds[team], ending.holders(ending.seeds[team]).size)
+  spans = world.teams().map(team => endings.filter_map(ending => {
+    seeds = ending.given(world, team)
+    (try seeds.first(), seeds.size)
   }))
 
   possible = spans.map(own => Set.of(own).keys().sorted())
   for team in alphabetical(world, world.teams()).sorted_by(team => possible[team]) {
+    if world.ineligible.has(team) { continue }
     entries = possible[team].map(span => {
       entry = "{seed_span(span.0, span.1)} ({spans[team].count(other => other == span)})"
       if span.1 > 1 { "tied {entry}" } else { entry }

@@ -817,6 +817,74 @@ test "a wrong ineligible line is refused, and so is a file with no eligible team
   })
 }
 
+test "an ineligible team keeps its place in the list, and has no possible seeds" with scenarios {
+  season = """
+    teams: Ash, Elm, Oak
+    Elm beat Ash
+    Elm beat Oak
+    Ash beat Oak
+    Ash vs Elm
+    ranking Draw: Ash, Oak, Elm
+    ineligible: Ash
+    """
+
+  stdout = """
+    Seeding so far, with 1 game left
+
+    Seed  Team  Record  Decided by
+       1  Elm      2-0  Conference record
+       -  Ash      1-1  Conference record
+       2  Oak      0-2  Conference record
+
+    Seed 1: Elm (2-0)
+      No other team has a conference percentage of 1.
+
+    Ineligible: Ash (1-1)
+      No other team has a conference percentage of 1/2.
+
+    Seed 2: Oak (0-2)
+      No other team has a conference percentage of 0.
+
+    Games left
+
+    Game  A             B
+       1  Ash over Elm  Elm over Ash
+
+    Seeding for each combination of winners
+
+    A: Ash over Elm
+      - Ash, 1 Elm, 2 Oak
+
+    B: Elm over Ash
+      1 Elm, - Ash, 2 Oak
+
+    Possible seeds (and in how many combinations)
+
+    Elm  1 (2)
+    Oak  2 (2)
+
+    """
+
+  stderr = warning("3 for Ash and Elm; 2 for Oak")
+  with_files(full_procedure, season, () => {
+    expect run_command("p r") == CommandResult { stdout, stderr }
+  })
+}
+
+test "the list gives no seed to an ineligible team in an open tie" with scenarios {
+  (marked, tie, possible) = each(
+    ("A", "- A = 1-2 B = C", "B  1 (1), tied 1-2 (1), 2 (2)\nC  1 (2), tied 1-2 (1), 2 (1)"),
+    ("B", "1-2 A = - B = 1-2 C", "A  1 (2), tied 1-2 (1), 2 (1)\nC  1 (1), tied 1-2 (1), 2 (2)"),
+    ("A, B", "- A = - B = 1 C", "C  1 (4)"),
+  )
+
+  with_files(restarting, results(two_games_left) + "ineligible: {marked}", () => {
+    stdout = run_command("p r").stdout
+    expect stdout.contains("\nAA: B over C, C over A\n  {tie} (unbroken tie)\n")
+    expect stdout.ends_with("combinations)\n\n{possible}\n")
+  })
+}
+
 // Checks a run's exit code and the seeding that it prints first, and returns the rest of its
 // output.
 fn checked_run(arguments: Str, heading: Str, world: World) -> Page {
@@ -860,6 +928,19 @@ test "the list, the possible seeds and each explanation match the model's" with 
     for round in 0..50 {
       world = if round % 4 == 0 { tangled_world(edit rng) } else { random_world(edit rng) }
       check_last_weekend(world.with_games_left(edit rng, round % 5), edit rng)
+    }
+  })
+}
+
+test "the list and each explanation match the model's when some teams are ineligible"
+    with scenarios {
+  set_time_limit(120s)
+  var rng = random.new(each(100..104))
+  with_files("", "", () => {
+    for round in 0..50 {
+      world = if round % 4 == 0 { tangled_world(edit rng) } else { random_world(edit rng) }
+      unfinished = world.with_games_left(edit rng, round % 5)
+      check_last_weekend(unfinished.with_ineligible(edit rng), edit rng)
     }
   })
 }

@@ -5,7 +5,7 @@ import ./place { Place, first_seed, waiting_circle }
 import ./procedure { Procedure }
 import ./season { Game, Season }
 import ./seeding
-import ./wording { seed_range }
+import ./wording { seed_label, seed_range }
 
 fn game_text(season: Season, game: Game) -> Text {
   "{season.names[game.winner]} over {season.names[game.loser]}"
@@ -28,8 +28,20 @@ fn fixture_table(season: Season) -> Text {
 
 fn place_text(season: Season, places: [Place], index: Size) -> Text {
   own = places[index]
-  range = seed_range(first_seed(season, places, index), own.teams.size)
-  text = "{range} {own.teams.map(team => season.names[team]).join(" = ")}"
+  first = first_seed(season, places, index)
+  count = season.seed_count(own.teams)
+  var text = ""
+  for at, team in own.teams {
+    if at > 0 { text.add(" = ") }
+
+    // Eligible teams that are side by side have their seeds written once.
+    if at == 0 or not season.is_eligible(team) or not season.is_eligible(own.teams[at - 1]) {
+      text.add("{seed_label(season, team, first, count)} ")
+    }
+
+    text.add(season.names[team])
+  }
+
   if not own.is_tie() { return text }
   if waiting_circle(places, index) is none {
     "{text} (unbroken tie)"
@@ -38,12 +50,13 @@ fn place_text(season: Season, places: [Place], index: Size) -> Text {
   }
 }
 
-// How many combinations give a team each place, by the place's first seed and its size.
+// How many combinations give a team each place, by its first seed and its number of seeds.
 type Tally = Map<(Int, Int), Int>
 
 fn tally_table(season: Season, tallies: [Tally]) -> Text {
   var rows = List<List<Text>>()
-  for team in season.teams().sorted_by(team => tallies[team].keys().sorted()) {
+  eligible = season.teams().filter(team => season.is_eligible(team))
+  for team in eligible.sorted_by(team => tallies[team].keys().sorted()) {
     counts = tallies[team].keys().sorted().map(((first, size)) => {
       "{if size > 1 { "tied " } else { "" }}{seed_range(first, size)} ({tallies[team][(first, size)]})"
     })
@@ -76,9 +89,8 @@ pub fn write<E>(procedure: Procedure, season: Season, add: fn([u8]) fails E) {
     add("\n{picks_text(season, picks)}\n  {order.join(", ")}\n")
 
     for index, own in places {
-      for team in own.teams {
-        tallies[team].increment((first_seed(season, places, index), own.teams.size))
-      }
+      shared_seeds = (first_seed(season, places, index), season.seed_count(own.teams))
+      for team in own.teams { tallies[team].increment(shared_seeds) }
     }
 
     if not combinations.advance(edit picks) { break }

@@ -427,15 +427,14 @@ fn result_text(world: World, game: Int, letter: u8) -> Text {
 // How many of the seeds that a team holds or shares are in a prize.
 type Share = all_seeds | some_seeds | no_seeds
 
-fn share_of(prize: Span, ending: Standings, team: Int) -> Share {
-  first = ending.seeds[team]
-  inside = worlds.numbers(ending.holders(first).size).map(offset => prize.fits(first + offset))
-  if not inside.has(false) {
-    :all_seeds
-  } else if inside.has(true) {
+fn share_of(world: World, prize: Span, ending: Standings, team: Int) -> Share {
+  inside = ending.given(world, team).map(seed => prize.fits(seed))
+  if not inside.has(true) {
+    :no_seeds
+  } else if inside.has(false) {
     :some_seeds
   } else {
-    :no_seeds
+    :all_seeds
   }
 }
 
@@ -463,7 +462,7 @@ fn Page.expect_settled(edit self, world: World, shares: [List<Share>], label: St
 }
 
 fn Page.expect_prize(edit self, world: World, endings: [Standings], prize: Span) {
-  shares = world.teams().map(team => endings.map(ending => share_of(prize, ending, team)))
+  shares = world.teams().map(team => endings.map(ending => share_of(world, prize, ending, team)))
   @expect_settled(world, shares, "Clinched", :all_seeds)
   @expect_settled(world, shares, "Open tie", :some_seeds)
   for count in reverse 0..endings.size {

@@ -885,6 +885,84 @@ test "the list gives no seed to an ineligible team in an open tie" with scenario
   })
 }
 
+test "prizes go by the seeds that are given, and an ineligible team is out of each" with scenarios {
+  prizes = "prize Top seed: seed 1\nprize Bye: seeds 1-2\nprize Last place: seed 4\n"
+  season = """
+    teams: Ash, Elm, Fir, Oak
+    Ash beat Elm
+    Ash beat Fir
+    Elm beat Oak
+    Fir beat Oak
+    Ash vs Oak
+    Elm vs Fir
+    ranking Draw: Oak, Fir, Elm, Ash
+    ineligible: Ash
+    """
+
+  stdout = """
+    Scenarios, with 2 games left
+
+    Top seed (seed 1)
+      Elm gets it in 2 of 4, and needs no help:
+        if Elm beats Fir
+      Fir gets it in 2 of 4, and needs no help:
+        if Fir beats Elm
+      Out: Ash and Oak
+
+    Bye (seeds 1-2)
+      Clinched: Elm and Fir
+      Out: Ash and Oak
+
+    Last place (seed 4)
+      Out: Ash, Elm, Fir and Oak
+
+    """
+
+  with_files("{prizes}{full_procedure}", season, () => {
+    expect run_command("p r --scenarios") == CommandResult { stdout }
+  })
+}
+
+test "with no prizes, --scenarios ends at the last seed that's given" with scenarios {
+  season = """
+    teams: Ash, Elm, Oak
+    Ash beat Elm
+    Ash beat Oak
+    Elm vs Oak
+    ineligible: Ash
+    """
+
+  stdout = """
+    Scenarios, with 1 game left
+
+    Seed 1
+      Elm gets it in 1 of 2, and needs no help:
+        if Elm beats Oak
+      Oak gets it in 1 of 2, and needs no help:
+        if Oak beats Elm
+      Out: Ash
+
+    Seed 2
+      Elm gets it in 1 of 2:
+        if Oak beats Elm
+      Oak gets it in 1 of 2:
+        if Elm beats Oak
+      Out: Ash
+
+    """
+
+  with_files(full_procedure, season, () => {
+    expect run_command("p r --scenarios") == CommandResult { stdout }
+  })
+}
+
+test "an open tie with an ineligible team leaves no prize in doubt" with scenarios {
+  stdout = "Scenarios, with 0 games left\n\nSeed 1\n  Clinched: B\n  Out: A\n"
+  with_files(head_to_head, results("AB BA") + "ineligible: A", () => {
+    expect run_command("p r --scenarios") == CommandResult { stdout }
+  })
+}
+
 // Checks a run's exit code and the seeding that it prints first, and returns the rest of its
 // output.
 fn checked_run(arguments: Str, heading: Str, world: World) -> Page {
@@ -980,7 +1058,7 @@ fn check_scenarios(world: World, edit rng: random.Rng) {
   }
 
   if prizes.is_empty() {
-    for seed in 1..=world.names.size {
+    for seed in 1..=world.names.size - world.ineligible.size {
       prizes.push(("Seed {seed}", Span { least: seed, most: seed }))
     }
   }
@@ -989,6 +1067,11 @@ fn check_scenarios(world: World, edit rng: random.Rng) {
   write_file("r", world.results_text(edit rng))
   run = run_command("p r --scenarios")
   audit.expect_scenarios(world, prizes, run.stdout)
+  for team in world.ineligible {
+    out_lines = run.stdout.lines().filter(line => line.starts_with("  Out: "))
+    expect out_lines.count(line => line.contains(world.names[team])) == prizes.size
+  }
+
   shows_open_tie = run.stdout.lower_ascii().contains("open tie")
   expect (run.exit_code, run.stderr)
     == (if shows_open_tie { 1 } else { 0 }, audit.standard_error(world))
@@ -1001,6 +1084,18 @@ test "what each team needs matches the model's" with scenarios {
     for round in 0..60 {
       world = if round % 4 == 0 { tangled_world(edit rng) } else { random_world(edit rng) }
       check_scenarios(world.with_games_left(edit rng, round % 7), edit rng)
+    }
+  })
+}
+
+test "what each team needs matches the model's when some teams are ineligible" with scenarios {
+  set_time_limit(120s)
+  var rng = random.new(each(100..105))
+  with_files("", "", () => {
+    for round in 0..60 {
+      world = if round % 4 == 0 { tangled_world(edit rng) } else { random_world(edit rng) }
+      unfinished = world.with_games_left(edit rng, round % 7)
+      check_scenarios(unfinished.with_ineligible(edit rng), edit rng)
     }
   })
 }

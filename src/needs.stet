@@ -10,7 +10,7 @@ import ./wording { joined, names, seeds }
 
 fn headed_prizes(procedure: Procedure, season: Season) -> List<(Text, Prize)> {
   if procedure.prizes.is_empty() {
-    return List.filled_by(season.names.size, index => {
+    return List.filled_by(season.seed_count(season.teams()), index => {
       name = "Seed {index + 1}"
       (name, Prize { name, seeds: Seeds { first: index + 1, last: index + 1 } })
     })

@@ -8,32 +8,40 @@ import ./season { Season }
 import ./seeding
 import ./ways { Way, are_the_ways, meets, ways_decide }
 
-// For each team, the seeds that it holds or shares after one combination.
-pub type Ending = List<Seeds>
+// For each team, the seeds that it holds or shares after one combination, if it's eligible.
+pub type Ending = List<Seeds?>
 
-// The team's place has a seed for each of its teams, after those of all the teams above it.
-spec fn has_seeds(places: [Place], team: Int, seeds: Seeds) -> Bool {
-  any index, own in places {
+spec fn eligible_count(season: Season, teams: [Team]) -> Int {
+  teams.count(team => not season.ineligible.has(team))
+}
+
+// An ineligible team has none. Any other's place has a seed for each of its eligible teams, after
+// those of all the eligible teams above it.
+spec fn has_seeds(season: Season, places: [Place], team: Team, held: Seeds?) -> Bool {
+  seeds = held else return season.ineligible.has(team)
+  not season.ineligible.has(team) and any index, own in places {
     own.teams.any(holder => holder == team)
-      and seeds.first == 1 + places[..index].sum(above => above.teams.size)
-      and seeds.last == seeds.first + own.teams.size - 1
+      and seeds.first == 1 + places[..index].sum(above => eligible_count(season, above.teams))
+      and seeds.last == seeds.first + eligible_count(season, own.teams) - 1
   }
 }
 
-spec fn is_ending_of(seeds: [Seeds], places: [Place], team_count: Int) -> Bool {
-  seeds.size == team_count and every team, own in seeds { has_seeds(places, team, own) }
+spec fn is_ending_of(seeds: [Seeds?], places: [Place], season: Season) -> Bool {
+  seeds.size == season.names.size
+    and every team, own in seeds { has_seeds(season, places, team, own) }
 }
 
-fn seeds_of(season: Season, places: [Place], team: Team) -> Seeds {
-  claim has_seeds(places, team, result)
+fn seeds_of(season: Season, places: [Place], team: Team) -> Seeds? {
+  claim has_seeds(season, places, team, result)
 
+  if not season.is_eligible(team) { return none }
   index = places.find_where(own => own.teams.has(team)) else panic("every team has a place")
   first = first_seed(season, places, index)
-  Seeds { first, last: first + places[index].teams.size - 1 }
+  Seeds { first, last: first + season.seed_count(places[index].teams) - 1 }
 }
 
 fn ending(season: Season, places: [Place]) -> Ending {
-  claim is_ending_of(result, places, season.names.size)
+  claim is_ending_of(result, places, season)
 
   List.filled_by(season.names.size, team => seeds_of(season, places, team))
 }
@@ -46,7 +54,7 @@ pub fn endings(procedure: Procedure, season: Season) -> List<Ending> {
       is_ending_of(
         result[number(picks)],
         seeding.seed(procedure, played_out(season, picks)),
-        season.names.size,
+        season,
       )
     }
   }
@@ -56,11 +64,7 @@ pub fn endings(procedure: Procedure, season: Season) -> List<Ending> {
     invariant picks.size == season.remaining.size and number(picks) == found.size
     invariant every done: List<Pick> {
       if done.size == picks.size and number(done) < found.size {
-        is_ending_of(
-          found[number(done)],
-          seeding.seed(procedure, played_out(season, done)),
-          season.names.size,
-        )
+        is_ending_of(found[number(done)], seeding.seed(procedure, played_out(season, done)), season)
       }
     }
 

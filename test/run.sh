@@ -104,6 +104,15 @@ echo "ranking Draw: $(seq -s , -f T%g 14)" >> close
 expect_exit 0 timeout 60 "$PROGRAM" drawn close --scenarios --max-games 14
 
 # The draw breaks every tie, so in each combination a prize goes to one team for each of its seeds.
-shares=$(awk '/^[^ ].*\)$/ { n++ } / gets it in / { sum[n] += $5 }
-  END { print sum[1] / 16384, sum[2] / 16384, sum[3] / 16384 }' out)
-[ "$shares" = '1 2 2' ]
+prize_shares() {
+  awk '/^[^ ].*\)$/ { n++ } / gets it in / { sum[n] += $5 }
+    END { print sum[1] / 16384, sum[2] / 16384, sum[3] / 16384 }' out
+}
+[ "$(prize_shares)" = '1 2 2' ]
+
+# That still holds if two of the teams are ineligible, and those two are only ever out.
+{ cat close; echo 'ineligible: T1, T8'; } > barred
+expect_exit 0 timeout 60 "$PROGRAM" drawn barred --scenarios --max-games 14
+[ "$(prize_shares)" = '1 2 2' ]
+[ "$(grep -cE '^  Out: (.* )?T1(,.*| and) T8\b' out)" -eq 3 ]
+[ "$(grep -cE '^  T[18] ' out)" -eq 0 ]

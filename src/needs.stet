@@ -94,6 +94,11 @@ pub fn write<E>(procedure: Procedure, season: Season, add: fn([u8]) fails E) -> 
     count == season.remaining.size and all_endings == prospects.endings(procedure, season)
   }
 
+  // An ineligible team is out of every prize, whatever the games and the ties.
+  claim after prospects.prospect(_, team, _, _) returned found {
+    if season.ineligible.has(team) { found == :settled(:misses) }
+  }
+
   game_count = season.remaining.size
   endings = prospects.endings(procedure, season)
   add("Scenarios, with {game_count.with_noun("game")} left\n")

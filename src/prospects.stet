@@ -31,6 +31,10 @@ spec fn is_ending_of(seeds: [Seeds?], places: [Place], season: Season) -> Bool {
     and every team, own in seeds { has_seeds(season, places, team, own) }
 }
 
+spec fn leaves_out_ineligible(seeds: [Seeds?], season: Season) -> Bool {
+  every team, own in seeds { (own is none) == season.ineligible.has(team) }
+}
+
 fn seeds_of(season: Season, places: [Place], team: Team) -> Seeds? {
   claim has_seeds(season, places, team, result)
 
@@ -49,6 +53,7 @@ fn ending(season: Season, places: [Place]) -> Ending {
 // Returns one for each combination, in the order of the list.
 pub fn endings(procedure: Procedure, season: Season) -> List<Ending> {
   claim result.size == 1 << season.remaining.size
+  claim every seeds in result { leaves_out_ineligible(seeds, season) }
   claim every picks: List<Pick> {
     if picks.size == season.remaining.size {
       is_ending_of(
@@ -62,6 +67,7 @@ pub fn endings(procedure: Procedure, season: Season) -> List<Ending> {
   var found = List<Ending>(), picks = combinations.first(season.remaining.size)
   loop {
     invariant picks.size == season.remaining.size and number(picks) == found.size
+    invariant every seeds in found { leaves_out_ineligible(seeds, season) }
     invariant every done: List<Pick> {
       if done.size == picks.size and number(done) < found.size {
         is_ending_of(found[number(done)], seeding.seed(procedure, played_out(season, done)), season)

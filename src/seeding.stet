@@ -169,6 +169,7 @@ fn take_step(
     finding: Frozen.of(finding),
   }
 
+  // With this turn added, the trail leads to each group that the step leaves.
   prove if is_ready {
     if turn.finding.verdict is :separated(parts) {
       every teams in parts { leads_to(procedure, season, tie.trail + [turn], teams) }

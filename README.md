@@ -30,8 +30,8 @@ letter for each game left: A if the team that's named first wins, and B if the o
 `--explain CODE` prints the reasoning for one combination. They're listed when at most 10 games are
 left, or N with `--max-games N`.
 
-The exit code is 0 if every seed that's explained is decided, 1 if a tie among them stays open, 2
-for bad input, and 3 if output was lost.
+The exit code is 0 if the seeding that's explained has no open tie, 1 if it has one, 2 for bad input,
+and 3 if output was lost.
 
 ## What each team needs
 
@@ -69,6 +69,7 @@ one or two seconds. Each further game about doubles the time, and the memory for
     Cedar beat Alder                   # or without
     Birch State vs Cedar               # a game that's still to be played
     ranking Draw: Cedar, Alder         # an outside order, best first
+    ineligible: Birch State            # teams that take no seed, on one line or several
 
 A line is refused if its first `#` is directly followed by a digit, as in `#5 Alder 71, Cedar 64` or
 `PS #1`, since a comment there could hide a game or part of a name. Remove the `#`, or put a space
@@ -83,6 +84,27 @@ So if the teams don't all have the same number of games, one line on standard er
 It comes before the report, also with `--explain` or `--scenarios`, and isn't written for input
 that's refused. It changes neither the report nor the exit code, even if it can't be written. A slip
 that leaves the counts equal isn't noticed, and a schedule that's really uneven is warned about too.
+
+## Ineligible teams
+
+A team that's barred from the tournament stays in the file, and is named on an `ineligible:` line.
+Its games count, and it takes part in tiebreakers like any other, also as an opponent. Once the teams
+are in order it's passed over, and the others are seeded 1, 2, 3 and so on.
+
+    Seed  Team  Record  Decided by
+       -  Ash      5-1  Conference record
+       1  Oak      3-3  Step 2 for any tie
+
+Its account is headed `Ineligible: Ash (5-1)`, and the reasoning says `Ash takes no seed`. Teams stay
+tied for the seeds of the eligible ones among them, which may be `no seed`. A tie that stays open is
+still reported, and gives exit code 1, even if it has too few eligible teams to leave a seed in doubt.
+
+It keeps its place in the list of combinations, as in `1 Elm, - Ash, 2 Oak`, and is left out of the
+possible seeds. With `--scenarios` it's on every `Out:` line, and prizes go by the seeds that are
+given. The warning still counts its games.
+
+A name that's missing, isn't a team's or is already marked is refused, and so is a file that leaves
+no team eligible.
 
 ## The procedure file
 
@@ -134,7 +156,7 @@ no seed. Each needs a name of its own, with no colon.
 
 ## What's proved, and what's tested
 
-Proved of the seeding, for every procedure and season on which it finishes:
+Proved of the seeding, for every procedure and season on which it finishes, whoever is ineligible:
 - Every team is in it exactly once.
 - No team is placed below, or left tied with, one that has a worse conference percentage.
 - A team is above another only if it has the better conference percentage, or one of the steps that
@@ -158,11 +180,15 @@ are tied themselves. It's only tested that they're given the right standings, th
 than they must, and that the other tests of opponents look at the right teams.
 
 Proved of the list, unless the output fails: each combination of winners is seeded once, by the same
-procedure, with the season's games and rankings and those winners. Printing it is only tested.
+procedure, with the season's games, rankings and ineligible teams, and those winners. Printing it is
+only tested.
 
 Proved of `--scenarios`, on the seedings that the list is proved to use:
-- In each combination, a team counts as getting a prize just when every seed that it holds or shares
-  is in the prize, and as missing it just when none is. So no open tie can change either.
+- An ineligible team has no seed in any combination, and counts as out of every prize. Any other
+  team's seeds come straight after those of the eligible teams above it, with one for each eligible
+  team in its place.
+- In each combination, an eligible team counts as getting a prize just when every seed that it holds
+  or shares is in the prize, and as missing it just when none is. So no open tie can change either.
 - A team's outcome counts as settled just when it's the same in every combination.
 - For any other team, the counts are exact. Every way that's found guarantees its outcome and has no
   needless result, and every such way is found. So a combination has the outcome if and only if it
@@ -189,6 +215,9 @@ Only tested, against a model that shares no code with the program:
   code, on 300 conferences with up to 4 games left. The list is also compared with 10 and 11 games left.
 - Every line of `--scenarios`, its warning and its exit code, on 600 conferences with random prizes
   and up to 6 games left.
+- All of those again with teams marked at random, on another 3,000, 200 and 360 conferences. That
+  covers the seeds that are printed, and that marking a team changes no record and reorders nobody.
+  The table is also compared with the one for the same file without its marks.
 
 Reading is also tested with every kind of line break, and with every kind of space as indentation.
 That a `#` before a digit is refused is tested at random places in random results files. Refusing

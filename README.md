@@ -156,55 +156,52 @@ no seed. Each needs a name of its own, with no colon.
 
 ## What's proved, and what's tested
 
-Proved of the seeding, for every procedure and season on which it finishes, whoever is ineligible:
+The proofs are about the answers that the program works out. Reading the files, passing on what was
+read, and printing the answers are only tested. That includes the printed seed numbers and records,
+the labels on open ties, the possible seeds, the combination that `--explain` uses and the exit code.
+
+Proved of the order of the teams, whenever a seeding finishes:
 - Every team is in it exactly once.
 - No team is placed below, or left tied with, one that has a worse conference percentage.
 - A team is above another only if it has the better conference percentage, or one of the steps that
   it went through separated the two.
 - Each tie begins as all the teams with one percentage, and runs the steps in the order that the
   procedure directs, with its instructions. Each step is run on exactly the teams still tied.
-- A tie is left open only if it has no section, has run out of steps or lacks a ranking, or if a
-  test of opponents says that it has to wait on a group that's still whole.
+- A tie is left open only if it has no section, has run out of steps, lacks a ranking, or is waiting
+  at a `record against` step. That it needed to wait for another tie is only tested.
 - The record among tied teams counts all the games among those teams, and no others. It's skipped
   only if one of them has no such game, or they haven't met as the step asks. Otherwise a better
   exact percentage goes higher, and teams stay tied if and only if their fractions are equal.
-- A test of opponents splits a tie only by the exact records against opponents that it looked at,
-  and never against the records with any others that it looked at. It leaves the tie level only if
-  none of them separates it.
-- A ranking that has all the tied teams orders them as it lists them, and any other stops the tie.
-  Finding the ranking by its name is only tested.
-
-Proved of the two `each` tests without `taking ties together`, on the standings that they're given:
-they follow the highest opponent that separates the tie, and never guess the order of opponents who
-are tied themselves. It's only tested that they're given the right standings, that they wait no more
-than they must, and that the other tests of opponents look at the right teams.
+- A `record against` step splits a tie only by exact records against opponents, and leaves it level
+  only if none of its comparisons separates the teams. Choosing the opponents is only tested, apart
+  from the next rule.
+- The two `each` tests, without `taking ties together`, follow the highest opponent that separates
+  the tie, and never guess the order of opponents who are tied themselves. That they're given the
+  right standings is only tested.
+- A ranking that has all the tied teams orders them as it lists them, and one that lacks a team
+  stops the tie. Finding the ranking by its name is only tested.
 
 Proved of the list, unless the output fails: each combination of winners is seeded once, by the same
-procedure, with the season's games, rankings and ineligible teams, and those winners. Printing it is
-only tested.
+procedure, with those results added to the season and nothing else changed.
 
 Proved of `--scenarios`, on the seedings that the list is proved to use:
-- An ineligible team has no seed in any combination, and counts as out of every prize. Any other
-  team's seeds come straight after those of the eligible teams above it, with one for each eligible
-  team in its place.
+- An ineligible team has no seed in any combination, and counts as out of every prize. The others
+  are seeded 1, 2, 3 and so on, and an open tie shares one seed for each of its eligible teams.
 - In each combination, an eligible team counts as getting a prize just when every seed that it holds
   or shares is in the prize, and as missing it just when none is. So no open tie can change either.
-- A team's outcome counts as settled just when it's the same in every combination.
-- For any other team, the counts are exact. Every way that's found guarantees its outcome and has no
-  needless result, and every such way is found. So a combination has the outcome if and only if it
-  meets one of the ways.
+- A team counts as `Clinched`, `Open tie` or `Out` just when that's so in every combination.
+- For any other team, counts such as "4 of 8" are exact. Every way guarantees its outcome and has no
+  needless result, and no way is missing. So a combination has the outcome if and only if it meets
+  one of the ways.
 
 Making the page from those answers is only tested. That includes the choice of prizes, the names, the
-order, that no way is printed twice, "needs no help" and the exit code.
+order, that no way is printed twice, and "needs no help".
 
 Proved of the warning: it's given once, before the report, if two teams have different numbers of
 games, and never if they don't or the input is refused. What it says is only tested, and so is that
 it leaves the report and the exit code alone.
 
-The proofs begin after the files are read, and those of the seeding end with the order of the teams.
-They don't cover the seed numbers that are printed, the records that the reasoning shows or the counts
-of possible seeds. src/verdicts.stet, src/trails.stet and src/ways.stet define the terms that the
-claims use.
+src/verdicts.stet, src/trails.stet and src/ways.stet define the terms that the claims use.
 
 Only tested, against a model that shares no code with the program:
 - Every line of the table and the reasoning, on 12,000 random conferences of up to 14 teams with

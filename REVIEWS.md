@@ -49,3 +49,43 @@ with no warning.
    says to pass `--max-games 70`. That wrote 220 MB in 5 s. With `--scenarios` it printed nothing, and
    had taken 270 MB of memory after 20 s. Both were stopped. Should the advice give the number of
    combinations?
+
+## 2027-01-08, at a143390: no bug found
+
+The code is the same as in the review above, which compared the seeds with a model's. Tried this time,
+on the built program:
+- The facts in the reasoning, on 6,000 random conferences of 3 to 24 teams. The records, fractions,
+  ranks, splits, seed ranges and circles of wins were checked against the games and the printed table.
+  All 9,172 printed splits by an `each` test without `taking ties together` were the ones that going
+  down the finished table gives.
+- 4,949 last weekends of up to 5 games, with the results entered one at a time. No team ever left a
+  `Clinched:`, `Open tie:` or `Out:` line, and `--explain` gave the same report as the finished file.
+- Invisible characters, wide and right-to-left names, names that end in a number, Latin-1, a byte
+  order mark in the middle, repeated options, and the report fed back in as results.
+- A slow reader on a non-blocking pipe, the results replaced during a run, signals, and a limit on the
+  output's size, down to one byte short. Output that was cut never came with exit code 0 or 1.
+- Seasons with every team level. `--scenarios` took at most 4.5 s for 14 teams with 14 games left,
+  with or without prizes or a draw. One seeding took 0.9 s for 64 teams, and 22 s for 128, which is far
+  beyond any conference.
+
+### For the owner to decide
+These are besides the seven above, and none breaks a rule. The first two can give a wrong answer with
+no warning.
+
+8. **A whole round that's left out isn't noticed.** Drop the three `vs` lines from
+   examples/results.txt, as an office might that only copies scores. The report is headed "Final
+   seeding", with exit code 0. `--scenarios` does say "0 games left", but has Juniper clinch a bye that
+   it really gets in 2 of 8. It's the gap that README.md names, and the mirror of question 1. Should the
+   file be able to say how many games each team plays? That would catch both.
+9. **In the procedure, `#` can shorten a ranking's name to another's.** Take the step
+   `1. ranking Draw #2`, with `teams: Ash, Elm`, `ranking Draw: Ash, Elm` and
+   `ranking Draw 2: Elm, Ash`. Ash gets seed 1 by the first draw, and the account says `ranking Draw`.
+   The ticket kept the procedure's comments as they were. Should a `#` before a digit be refused there
+   too, unless it begins the line?
+10. **A name with "and" in it reads as two teams.** With `prize Bye: seeds 1-2`, let Washington and Lee
+    beat Roanoke and Lynchburg, who have still to play each other. `--scenarios` prints
+    `Clinched: Washington and Lee`, which looks as if both byes were gone. Should such names be set off?
+11. **Only a section's last steps can be switched off with `#` alone.** In examples/procedure.txt,
+    write `#2. record against each other team`. The file is refused at step 3, with `expected a line
+    that begins with "2. "`. That's safe, and NOTES.md has the rule, but README.md only says that the
+    `#` "switches that step off". Should it say to renumber the later steps?

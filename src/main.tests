@@ -3,7 +3,7 @@ import random
 import server/scenarios { CommandResult, run_command, start_command, write_file }
 import ./audit { Page, warning }
 import ./model
-import ./samples { interlocked_ties, results, three_way_tie, unclear_hash }
+import ./samples { interlocked_ties, results, three_way_tie, unclear_hash, under_switched_off_step }
 import ./worlds { Span, World, random_world, round_robin, tangled_world }
 
 const restarting = """
@@ -219,6 +219,83 @@ test "any other # begins a comment, and can switch a step off" with scenarios {
     """
 
   with_files("{head_to_head}#2. ranking Draw\n", season, () => {
+    expect run_command("p r") == CommandResult { stdout }
+  })
+}
+
+const example_results: Str = embed "../examples/results.txt"
+
+test "an instruction under a step that's switched off isn't given to the step above"
+    with scenarios {
+  procedure = """
+    for any tie:
+      1. record among tied teams
+      #2. ranking Draw
+           when a team separates, start over
+    """
+
+  with_files(procedure, example_results, () => {
+    expect run_command("p r") == refused("p:4: {under_switched_off_step}")
+  })
+}
+
+test "an instruction under a first step that's switched off isn't given to the section"
+    with scenarios {
+  procedure = """
+    for any tie:
+    #  1. record against each other team
+           when a team separates, start over
+      1. record among tied teams
+    """
+
+  with_files(procedure, example_results, () => {
+    expect run_command("p r") == refused("p:3: {under_switched_off_step}")
+  })
+}
+
+test "a step can be switched off with its instruction, above one of the section's" with scenarios {
+  procedure = """
+    for any tie:
+      1. record among tied teams # the #1 test
+      # 4.2 of the bylaws
+           when 2 teams remain, repeat this step
+      2. ranking Draw
+      #3. record against each other team
+      #     when a team separates, go on
+      when a team separates, start over
+    """
+
+  season = "teams: Ash, Elm, Oak\nAsh beat Elm\nElm beat Oak\nOak beat Ash\n"
+  account = """
+      Ash, Elm and Oak share a conference percentage of 1/2.
+      Step 1 for any tie: record among tied teams
+        Ash 1-1 (1/2), Elm 1-1 (1/2), Oak 1-1 (1/2).
+        Nobody separates. The results are circular: Ash over Elm over Oak over Ash.
+      Step 2 for any tie: ranking Draw
+        Ash is No. 3, Elm is No. 2, Oak is No. 1.
+        Oak takes seed 1; Elm takes seed 2; Ash takes seed 3.
+    """
+
+  stdout = """
+    Final seeding
+
+    Seed  Team  Record  Decided by
+       1  Oak      1-1  Step 2 for any tie
+       2  Elm      1-1  Step 2 for any tie
+       3  Ash      1-1  Step 2 for any tie
+
+    Seed 1: Oak (1-1)
+    {account}
+
+    Seed 2: Elm (1-1)
+    {account}
+
+    Seed 3: Ash (1-1)
+    {account}
+
+    """
+
+  with_files(procedure, "{season}ranking Draw: Oak, Elm, Ash\n", () => {
     expect run_command("p r") == CommandResult { stdout }
   })
 }

@@ -35,3 +35,6 @@ pub const interlocked_ties = "AC CB BD DA AE BE"
 
 pub const unclear_hash =
   `a "#" before a digit is unclear: remove it, or put a space after it to begin a comment`
+
+pub const under_switched_off_step =
+  "this instruction is under a step that's switched off: switch it off too, or move it"

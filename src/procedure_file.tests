@@ -1,5 +1,8 @@
+import random
 import unicode
 import ./procedure { Position }
+import ./samples { under_switched_off_step }
+import ./worlds { random_world }
 
 test "a tie starts in the section for its size" {
   parsed = parse("""
@@ -31,12 +34,13 @@ test "an indented instruction is its step's, and any other is the whole section'
   expect parsed.action_after(first.next(), 4) == :start_over
 }
 
-fn refusal(rest: Str) -> Text {
-  _ = parse("for 3 or more teams:\n  1. record among tied teams\n{rest}") catch mistake {
-    return "{mistake.line_number else 0}: {mistake.message}"
-  }
-
+fn verdict(file: Str) -> Text {
+  _ = parse(file) catch mistake { return "{mistake.line_number else 0}: {mistake.message}" }
   "accepted"
+}
+
+fn refusal(rest: Str) -> Text {
+  verdict("for 3 or more teams:\n  1. record among tied teams\n{rest}")
 }
 
 test "a wrong step is refused" {
@@ -122,6 +126,85 @@ test "two kinds of blank can be mixed only if both are one column wide" {
       expect owner("{one}{other}", "{other}{one}") == if is_clear { "section" } else { "refused" }
     }
   }
+}
+
+// Puts the "#" anywhere in the line's indentation, or at either end of it.
+fn switched_off(line: Str, edit rng: random.Rng) -> Text {
+  at = rng.below(line.size - line.trim_start().size + 1)
+  "{line[..at]}#{line[at..]}"
+}
+
+fn indented_by(blank: Char, lines: [Text]) -> Text {
+  lines
+    .map(line => {
+      (margin, rest) = unicode.split_prefix_where(line, character => character is ' ' | '#')
+      margin.replace(" ", "{blank}") + rest
+    })
+    .join("\n")
+}
+
+// Each place where another step could have been gets one that's switched off.
+test "a switched-off step's instruction never goes to another step or the section" (start: u32) {
+  var rng = random.new(start)
+  written = random_world(edit rng).procedure_text(edit rng)
+  lines = written.split('\n').map(line => "{line}")
+  blank = [' ', '\t', '\u{a0}', '\u{2003}'][rng.below(4)]
+  instruction = "    when a team separates, start over"
+  for at in 1..lines.size {
+    if lines[at].starts_with("    when") { continue }
+    step =
+      switched_off("  {1 + rng.below(12)}.{[" ", "\t", "\u{a0}"][rng.below(3)]}ranking R", edit rng)
+    above = lines[..at] + [step] + List.filled(rng.below(2), "# a note")
+
+    both_off = above + [switched_off(instruction, edit rng)] + lines[at..]
+    expect parse(indented_by(blank, both_off)) == parse(written)
+
+    left_on = above + [instruction] + lines[at..]
+    expect verdict(indented_by(blank, left_on)) == "{above.size + 1}: {under_switched_off_step}"
+  }
+}
+
+test "under a switched-off step, depth goes by the working step above, or else by step 1" {
+  (first, second, off, depth) = (each(0..3), each(0..3), each(0..3), each(0..4))
+  one = "{" ".repeat(first)}1. ranking A\n"
+  two = "{" ".repeat(second)}2. ranking B\n"
+  (above, below, step_depth) =
+    each(("", one + two, first), (one, two, first), (one + two, "", second))
+  step = "{" ".repeat(off)}#3. ranking C\n"
+  instruction = "{" ".repeat(depth)}when a team separates, go on\n"
+  file = "for any tie:\n{above}{step}{instruction}{below}"
+  if depth > step_depth {
+    expect verdict(file) == "{3 + above.count("\n")}: {under_switched_off_step}"
+  } else {
+    expect parse(file) == parse("for any tie:\n{instruction}{one}{two}")
+  }
+}
+
+test "only a comment that begins as a step does is a switched-off step" {
+  instruction = "    when a team separates, go on"
+  for comment in ["#2. x", "\t# \t 20. x", "#0. ", "#2. # x", "#{"9".repeat(30)}. x"] {
+    expect refusal("{comment}\n{instruction}") == "4: {under_switched_off_step}"
+  }
+
+  for comment in [
+    "#", "#2", "#2.", "#2.x", "# 4.2 x", "#2 . x", "#. x", "#-2. x", "##2. x", "# a 2. x",
+  ] {
+    expect refusal("{comment}\n{instruction}") == "accepted"
+  }
+
+  expect refusal("  2. ranking Draw # 3. x\n{instruction}") == "accepted"
+}
+
+test "a switched-off step reaches to the next step or section, and no further" {
+  instruction = "    when a team separates, go on"
+  expect refusal("#2. x\n  when 2 teams remain, go on\n\n{instruction}")
+    == "6: {under_switched_off_step}"
+  expect refusal("#2. x\n  2. ranking Draw\n{instruction}") == "accepted"
+  expect refusal("#2. x\nfor 2 teams:\n{instruction}\n  1. ranking Draw") == "accepted"
+  expect refusal("for 2 teams:\n#1. x\n{instruction}") == "3: this section has no steps"
+  expect refusal("#2. x\n  3. ranking Draw").starts_with(`4: expected a line that begins with "2`)
+  expect refusal("for 2 teams:\n#1. x\n\twhen a team separates, go on\n  1. ranking Draw")
+    .contains("tabs and spaces")
 }
 
 const one_section = "for any tie:\n  1. record among tied teams\n"

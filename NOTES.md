@@ -24,6 +24,8 @@
     3 and so on, with no gap.
 15. Marking a team as ineligible changes no record, and never reorders the teams.
 16. A results file with no `ineligible:` line is reported with a seed for every team.
+17. Where a section's steps are indented alike, switching one off never gives its instructions to
+    another step or to the section.
 
 ## Other rules
 - A circular test is ties that need each other's order. They stop there, and later steps aren't
@@ -52,6 +54,8 @@
 - Any of Unicode's line breaks ends a line and its comment. Messages number lines by LF, CR LF and CR.
 - Any Unicode space can indent a line, and a no-break space counts as a plain one. An instruction is
   refused if its depth under its step would depend on the width of a tab or of another kind of space.
+- In a switched-off step, as in a working one, a tab or any Unicode space counts as a space, also
+  after the full stop. A line that begins with `##` isn't a switched-off step.
 - Ties are worked from the highest down. A step that had to wait is told once, as it last ran.
 - If a tie has several circles of wins, any one of them may be shown.
 - Possible seeds are listed with the teams that can finish highest first.

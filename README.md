@@ -73,8 +73,7 @@ one or two seconds. Each further game about doubles the time, and the memory for
 
 A line is refused if its first `#` is directly followed by a digit, as in `#5 Alder 71, Cedar 64` or
 `PS #1`, since a comment there could hide a game or part of a name. Remove the `#`, or put a space
-after it to begin a comment. In the procedure file any `#` begins one, so `#2. ranking Draw` switches
-that step off.
+after it to begin a comment. In the procedure file any `#` begins one.
 
 A result that's pasted twice, or a `vs` line that's left in after its result, counts as another game.
 So if the teams don't all have the same number of games, one line on standard error says so:
@@ -139,6 +138,11 @@ that fits it, or else goes on to the next step. An instruction begins `when a te
 `when N teams remain,` or `when N or more teams remain,`. It ends with `start over` (in the section
 for the group's new size), `repeat this step` or `go on`. One that's indented under a step is for
 that step, and is tried first. Any other is for its whole section.
+
+**To switch a step off,** put a `#` before it, as in `#2. ranking Draw`, and renumber the later
+steps. Switch its instructions off too, or move them. One that's left under it is refused if it's
+indented deeper than the nearest working step above, or than step 1 if none is above. Any line that
+begins with `#`, any spaces or tabs, a number, a full stop and a space counts as such a step.
 
 **When opponents are tied themselves,** the two `each` tests wait for that tie to be broken, if its
 order would change that step's answer. Add `, taking ties together` to count teams with the same
@@ -217,7 +221,8 @@ Only tested, against a model that shares no code with the program:
   The table is also compared with the one for the same file without its marks.
 
 Reading is also tested with every kind of line break, and with every kind of space as indentation.
-That a `#` before a digit is refused is tested at random places in random results files. Refusing
+That a `#` before a digit is refused is tested at random places in random results files. That a
+switched-off step's instruction goes to no other is tested all through random procedures. Refusing
 other bad files, that prizes change no other report, the layout of the tables and the exit code for
 lost output are tested on fixed cases. A few things are checked at run time, and would end the program
 with a panic: some indexes and sums, and lookups such as finding the tie that another waits on.

@@ -87,9 +87,27 @@ fn is_indented_under(line: Line, step_line: Line) -> Bool {
   fail line.mistake("this line and its step are indented with different mixes of tabs and spaces")
 }
 
+// Any blank counts as a space, as it does in a working step.
+fn is_switched_off_step(comment: Str) -> Bool {
+  (_, unindented) = unicode.split_prefix_where(comment, character => character.is_space())
+  (digits, rest) = unicode.split_prefix_where(unindented, character => character.is_digit())
+  not digits.is_empty() and rest.char_list() is ['.', after, ..] and after.is_space()
+}
+
+// A switched-off step's own depth is unclear, since its "#" may have moved it. So an instruction is
+// measured against the working step above it, or step 1 if there's none.
+fn refuse_if_indented(instruction: Line, step_above: Line?, body: [Line]) {
+  step_line = step_above else body.first_where(line => line.text.starts_with("1. ")) else return
+  if is_indented_under(instruction, step_line) {
+    fail instruction.mistake(
+      "this instruction is under a step that's switched off: switch it off too, or move it"
+    )
+  }
+}
+
 fn parse_section(heading: Line, body: [Line]) -> Section {
   var section = Section { sizes: parse_heading(heading) }
-  var last_step_line: Line? = none
+  var last_step_line: Line? = none, is_last_step_off = false
   for line in body {
     if is_prize(line) {
       fail line.mistake("a prize has to come before the first section")
@@ -98,7 +116,13 @@ fn parse_section(heading: Line, body: [Line]) -> Section {
     if not begins_with(line, "when") {
       section.steps.push(parse_step(line, section.steps.size + 1))
       last_step_line = line
-    } else if last_step_line is some(step_line) and is_indented_under(line, step_line) {
+      is_last_step_off = false
+      continue
+    }
+
+    if line.comments_above.any(comment => is_switched_off_step(comment)) { is_last_step_off = true }
+    if is_last_step_off { refuse_if_indented(line, last_step_line, body) }
+    if last_step_line is some(step_line) and is_indented_under(line, step_line) {
       add_instruction(edit section.steps[section.steps.size - 1].instructions, line)
     } else {
       add_instruction(edit section.instructions, line)

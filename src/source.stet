@@ -6,15 +6,20 @@ const no_break_space = "\u{a0}"
 pub data Mistake { line_number: Int?, message: Text }
 
 // A line without its comment, and with one space between words.
-pub data Line { number: Int, indentation: Text, text: Text }
+pub data Line {
+  number: Int,
+  indentation: Text,
+  text: Text,
+  // The lines just above this one that are only comments, each without its "#".
+  comments_above: List<Text> = [],
+}
 
 pub fn Line.mistake(self, message: Str) -> Mistake { Mistake { line_number: @number, message } }
 
 // How to read a line whose first "#" is directly followed by a digit, as a poll rank's is.
 pub type HashBeforeDigit = comment | refused
 
-fn read_line(number: Int, written: Str, hash_before_digit: HashBeforeDigit) -> Line {
-  (content, comment) = written.cut('#')
+fn read_line(number: Int, content: Str, comment: Str?, hash_before_digit: HashBeforeDigit) -> Line {
   (blanks, _) = unicode.split_prefix_where(content, character => character.is_space())
   line = Line {
     number,
@@ -43,20 +48,25 @@ fn is_unnumbered_break(character: Char) -> Bool {
 
 // Returns the lines that say something.
 pub fn lines(file: Str, hash_before_digit: HashBeforeDigit = :comment) -> List<Line> {
-  var found = List<Line>()
+  var found = List<Line>(), comments = List<Text>()
   for index, numbered in file.replace("\r\n", "\n").replace("\r", "\n").lines() {
     for written in unicode.split_where(numbered, is_unnumbered_break) {
-      line = read_line(index + 1, written, hash_before_digit)
-      if not line.text.is_empty() { found.push(line) }
+      (content, comment) = written.cut('#')
+      line = read_line(index + 1, content, comment, hash_before_digit)
+      if not line.text.is_empty() {
+        found.push(Line { ..line, comments_above: replace(edit comments, []) })
+      } else if comment is some(text) {
+        comments.push(text)
+      }
     }
   }
 
   found
 }
 
-test "comments, blank lines and extra spaces are dropped" {
+test "comments are set apart, and blank lines and extra spaces are dropped" {
   expect lines("\u{feff}# title\r\n\r\n \tAsh \t beat\u{a0}Elm # at home\r\n")
-    == [Line { number: 3, indentation: " \t", text: "Ash beat Elm" }]
+    == [Line { number: 3, indentation: " \t", text: "Ash beat Elm", comments_above: [" title"] }]
 }
 
 expect lines("fine\nAsh\u{1b}[2J") fails Mistake { line_number: some(2), .. }

@@ -201,6 +201,20 @@ test "numbered schools are refused, and aren't merged" with scenarios {
   })
 }
 
+test "a numbered draw is refused, and isn't read as another draw" with scenarios {
+  season = """
+    teams: Ash, Elm
+    Ash beat Elm
+    Elm beat Ash
+    ranking Draw: Ash, Elm
+    ranking Draw 2: Elm, Ash
+    """
+
+  with_files("for any tie:\n  1. ranking Draw #2\n", season, () => {
+    expect run_command("p r") == refused("p:2: {unclear_hash}")
+  })
+}
+
 test "any other # begins a comment, and can switch a step off" with scenarios {
   season = "# 1 seed gets a bye\n#note\nteams: Ash, Elm #\nElm 71, Ash 64 # the #1 seed\n"
   stdout = """

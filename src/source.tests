@@ -1,4 +1,5 @@
 import random
+import ./procedure { Procedure }
 import ./procedure_file
 import ./results_file
 import ./samples { unclear_hash }
@@ -79,6 +80,43 @@ test "anywhere in the results, a first # is refused just when a digit follows" (
     unclear = Reading.refused(Mistake { line_number, message: unclear_hash })
     is_in_comment = file[line_start..at].has('#')
     expect reading("{before}#{digit}{after}") == if is_in_comment { cut_short } else { unclear }
+  }
+}
+
+type ProcedureReading = accepted(Procedure) | refused(Mistake)
+
+fn procedure_reading(file: Str) -> ProcedureReading {
+  ProcedureReading.accepted(procedure_file.parse(file)) catch mistake {
+    ProcedureReading.refused(mistake)
+  }
+}
+
+test "after any text in a procedure, a first # is refused just when a digit follows" (start: u32) {
+  var rng = random.new(start)
+  rules = "prize Bye 2: seeds 1-2\n{random_world(edit rng).procedure_text(edit rng)}"
+  blank = [" ", "\t", "\u{a0}", "\u{2003}"][rng.below(4)]
+  file = with_any_breaks(rules.replace(" ", blank), edit rng).char_list()
+  for digit in 0..=9 {
+    at = rng.below(file.size + 1)
+    before = text_of(file[..at])
+    after = text_of(file[at..])
+    line_start = file[..at].find_last_where(is_line_break) else 0
+    line_end = at + (file[at..].find_where(is_line_break) else 0)
+    with_digit = procedure_reading("{before}#{digit}{after}")
+    if file[line_start..at].all(character => character.is_space()) {
+      // This may switch a step off, which it does with a space after the "#" too.
+      expect with_digit == procedure_reading("{before}# {digit}{after}")
+      continue
+    }
+
+    cut_short = procedure_reading("{before} {text_of(file[line_end..])}")
+    is_in_comment = file[line_start..at].has('#')
+    opening = comment_openings[rng.below(comment_openings.size)]
+    expect procedure_reading("{before}#{opening}{after}") == cut_short
+
+    line_number = 1 + before.count("\n") + before.count("\r") - before.count("\r\n")
+    unclear = ProcedureReading.refused(Mistake { line_number, message: unclear_hash })
+    expect with_digit == if is_in_comment { cut_short } else { unclear }
   }
 }
 

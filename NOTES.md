@@ -26,6 +26,7 @@
 16. A results file with no `ineligible:` line is reported with a seed for every team.
 17. Where a section's steps are indented alike, switching one off never gives its instructions to
     another step or to the section.
+18. A procedure is never run if a line's first `#` comes after other text and directly before a digit.
 
 ## Other rules
 - A circular test is ties that need each other's order. They stop there, and later steps aren't

@@ -73,7 +73,8 @@ one or two seconds. Each further game about doubles the time, and the memory for
 
 A line is refused if its first `#` is directly followed by a digit, as in `#5 Alder 71, Cedar 64` or
 `PS #1`, since a comment there could hide a game or part of a name. Remove the `#`, or put a space
-after it to begin a comment. In the procedure file any `#` begins one.
+after it to begin a comment. The procedure file has the same rule, as for `1. ranking Draw #2`, except
+where only indentation comes before the `#`.
 
 A result that's pasted twice, or a `vs` line that's left in after its result, counts as another game.
 So if the teams don't all have the same number of games, one line on standard error says so:
@@ -221,8 +222,8 @@ Only tested, against a model that shares no code with the program:
   The table is also compared with the one for the same file without its marks.
 
 Reading is also tested with every kind of line break, and with every kind of space as indentation.
-That a `#` before a digit is refused is tested at random places in random results files. That a
-switched-off step's instruction goes to no other is tested all through random procedures. Refusing
+That a `#` before a digit is refused is tested at random places in random files of both kinds. That
+a switched-off step's instruction goes to no other is tested all through random procedures. Refusing
 other bad files, that prizes change no other report, the layout of the tables and the exit code for
 lost output are tested on fixed cases. A few things are checked at run time, and would end the program
 with a panic: some indexes and sums, and lookups such as finding the tie that another waits on.

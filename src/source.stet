@@ -16,10 +16,11 @@ pub data Line {
 
 pub fn Line.mistake(self, message: Str) -> Mistake { Mistake { line_number: @number, message } }
 
-// How to read a line whose first "#" is directly followed by a digit, as a poll rank's is.
-pub type HashBeforeDigit = comment | refused
+// How to read a line that begins with a "#" directly before a digit, as a poll rank or a step
+// that's switched off does. After other text, such a "#" is always refused.
+pub type LeadingNumber = comment | refused
 
-fn read_line(number: Int, content: Str, comment: Str?, hash_before_digit: HashBeforeDigit) -> Line {
+fn read_line(number: Int, content: Str, comment: Str?, leading_number: LeadingNumber) -> Line {
   (blanks, _) = unicode.split_prefix_where(content, character => character.is_space())
   line = Line {
     number,
@@ -27,7 +28,8 @@ fn read_line(number: Int, content: Str, comment: Str?, hash_before_digit: HashBe
     text: unicode.words(content).join(" "),
   }
 
-  if hash_before_digit is :refused and comment?.get(0) is some('0'..='9') {
+  is_allowed = line.text.is_empty() and leading_number is :comment
+  if comment?.get(0) is some('0'..='9') and not is_allowed {
     fail line.mistake(
       `a "#" before a digit is unclear: remove it, or put a space after it to begin a comment`
     )
@@ -47,12 +49,12 @@ fn is_unnumbered_break(character: Char) -> Bool {
 }
 
 // Returns the lines that say something.
-pub fn lines(file: Str, hash_before_digit: HashBeforeDigit = :comment) -> List<Line> {
+pub fn lines(file: Str, leading_number: LeadingNumber = :comment) -> List<Line> {
   var found = List<Line>(), comments = List<Text>()
   for index, numbered in file.replace("\r\n", "\n").replace("\r", "\n").lines() {
     for written in unicode.split_where(numbered, is_unnumbered_break) {
       (content, comment) = written.cut('#')
-      line = read_line(index + 1, content, comment, hash_before_digit)
+      line = read_line(index + 1, content, comment, leading_number)
       if not line.text.is_empty() {
         found.push(Line { ..line, comments_above: replace(edit comments, []) })
       } else if comment is some(text) {

@@ -120,10 +120,10 @@ test "after any text in a procedure, a first # is refused just when a digit foll
   }
 }
 
-test "in a procedure, a comment may begin with a digit" (start: u32) {
+test "in a procedure, a comment on a line of its own may begin with a digit" (start: u32) {
   var rng = random.new(start)
   rules = random_world(edit rng).procedure_text(edit rng)
-  commented = rules.replace("\n", " #{rng.below(10)}\n#{rng.below(10)}. ranking Draw\n")
+  commented = rules.replace("\n", "\n #{rng.below(10)}\n#{rng.below(10)}. ranking Draw\n")
 
   // Above a step's instruction, a comment mustn't read as a step.
   allowed = commented.replace(". ranking Draw\n    when", " ranking Draw\n    when")

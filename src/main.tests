@@ -624,6 +624,46 @@ test "--scenarios is refused with too many games left, or with --explain" with s
   })
 }
 
+// Ash has beaten Elm, and they have this many games left.
+fn long_series(count: Size) -> Text {
+  "teams: Ash, Elm\nAsh beat Elm\n{"Ash vs Elm\n".repeat(count)}"
+}
+
+test "the advice gives the size of the list, and isn't given for over 20 games" with scenarios {
+  (count, last_line) = each(
+    (20, "The 1048576 combinations of winners aren't listed. To list them, pass --max-games 20."),
+    (21, "The combinations of winners aren't listed: 21 games left are too many."),
+    (70, "The combinations of winners aren't listed: 70 games left are too many."),
+  )
+
+  stdout = """
+    Seeding so far, with {count} games left
+
+    Seed  Team  Record  Decided by
+       1  Ash      1-0  Conference record
+       2  Elm      0-1  Conference record
+
+    Seed 1: Ash (1-0)
+      No other team has a conference percentage of 1.
+
+    Seed 2: Elm (0-1)
+      No other team has a conference percentage of 0.
+
+    {last_line}
+
+    """
+
+  with_files(head_to_head, long_series(count), () => {
+    expect run_command("p r") == CommandResult { stdout }
+  })
+}
+
+test "--scenarios doesn't advise a run on 70 games" with scenarios {
+  with_files(head_to_head, long_series(70), () => {
+    expect run_command("p r --scenarios") == refused("70 games left are too many for --scenarios")
+  })
+}
+
 const full_procedure = """
   for any tie:
     1. record among tied teams

@@ -664,6 +664,39 @@ test "--scenarios doesn't advise a run on 70 games" with scenarios {
   })
 }
 
+test "any run that's advised has at most 2^20 combinations, and the report says how many"
+    with scenarios {
+  with_files(head_to_head, "", () => {
+    var combinations: i128 = 1
+    for count in 1..=70 {
+      combinations *= 2
+      write_file("r", long_series(count))
+      (ending, refusal) = if combinations <= 1_048_576 {
+        (
+          "{combinations} combinations of winners aren't listed. To list them, pass --max-games {count}",
+          "--scenarios needs --max-games {count}",
+        )
+      } else {
+        (
+          "combinations of winners aren't listed: {count} games left are too many",
+          "{count} games left are too many for --scenarios",
+        )
+      }
+
+      for limit in [0, count - 1] {
+        run = run_command("p r --max-games {limit}")
+        expect run.exit_code == 0 and run.stdout.ends_with("\n\nThe {ending}.\n")
+        expect run_command("p r --scenarios --max-games {limit}") == refused(refusal)
+      }
+
+      if count <= 8 {
+        lines = run_command("p r --max-games {count}").stdout.lines()
+        expect lines.count(line => line.contains(": ") and line.contains(" over ")) == combinations
+      }
+    }
+  })
+}
+
 const full_procedure = """
   for any tie:
     1. record among tied teams

@@ -116,3 +116,11 @@ expect_exit 0 timeout 60 "$PROGRAM" drawn barred --scenarios --max-games 14
 [ "$(prize_shares)" = '1 2 2' ]
 [ "$(grep -cE '^  Out: (.* )?T1(,.*| and) T8\b' out)" -eq 3 ]
 [ "$(grep -cE '^  T[18] ' out)" -eq 0 ]
+
+# Any --max-games is obeyed, even one that wouldn't be advised.
+{ echo 'teams: Ash, Elm'; seq 30 | sed 's/.*/Ash beat Elm/'; seq 21 | sed 's/.*/Ash vs Elm/'; } > series
+expect_exit 0 timeout 60 "$PROGRAM" procedure series --scenarios --max-games 21
+expect_text out 'Clinched: Ash'
+seq 49 | sed 's/.*/Ash vs Elm/' >> series
+"$PROGRAM" procedure series --max-games 70 | head -n 100 > out
+grep -qE '^A{69}B: ' out

@@ -28,7 +28,9 @@ letter for each game left: A if the team that's named first wins, and B if the o
       1 Cedar, 2 Alder, 3 Juniper, 4 Elm Tech, 5 Birch State, 6 Maple
 
 `--explain CODE` prints the reasoning for one combination. They're listed when at most 10 games are
-left, or N with `--max-games N`.
+left, or N with `--max-games N`. Otherwise the report says how many there are and what to pass, or,
+with more than 20 games left, that there are too many. Any N is still obeyed, but each further game
+doubles the list.
 
 The exit code is 0 if the seeding that's explained has no open tie, 1 if it has one, 2 for bad input,
 and 3 if output was lost.

@@ -17,6 +17,9 @@ const exit_open_tie: u8 = 1
 const exit_bad_input: u8 = 2
 const exit_lost_output: u8 = 3
 
+// The work doubles with each game, so no message advises a --max-games above this.
+const max_advised_games = 20
+
 type GameCount = Int where it >= 0, "can't be negative"
 
 // Seeds a conference by its tiebreaking procedure, and explains every seed.
@@ -75,10 +78,18 @@ fn print_outlook(procedure: Procedure, season: Season, max_games: Int) {
     add("\n")
     if count <= max_games {
       outlook.write(procedure, season, add)
+    } else if count <= max_advised_games {
+      add("The {1 << count} combinations of winners aren't listed. ")
+      add("To list them, pass --max-games {count}.\n")
     } else {
-      add("The combinations of winners aren't listed. To list them, pass --max-games {count}.\n")
+      add("The combinations of winners aren't listed: {count} games left are too many.\n")
     }
   })
+}
+
+fn scenarios_refusal(count: Size) -> Text {
+  if count <= max_advised_games { return "--scenarios needs --max-games {count}" }
+  "{count} games left are too many for --scenarios"
 }
 
 // Returns the exit code.
@@ -110,7 +121,7 @@ fn run(options: Options) -> u8 {
   season = load(options.results, results_file.parse)
   explained = options.explain.map(code => read_picks(season, code))
   if options.scenarios and season.remaining.size > options.max_games {
-    fail BadInput { message: "--scenarios needs --max-games {season.remaining.size}" }
+    fail BadInput { message: scenarios_refusal(season.remaining.size) }
   }
 
   // print_error ignores a write that fails, so a lost warning can't stop the report.

@@ -1202,7 +1202,7 @@ test "ten games left are listed, and eleven aren't unless that's asked for" with
     } else {
       page.expect_line("")
       page.expect_line(
-        "The combinations of winners aren't listed. To list them, pass --max-games 11."
+        "The 2048 combinations of winners aren't listed. To list them, pass --max-games 11."
       )
     }
 

@@ -970,6 +970,64 @@ test "an open tie is reported even if it leaves no seed in doubt" with scenarios
   ])
 }
 
+test "the only eligible team in an open tie is told that its seed is certain" with scenarios {
+  season = """
+    teams: Ash, Elm, Oak
+    ineligible: Oak
+    Ash beat Elm
+    Ash beat Elm
+    Ash beat Oak
+    Ash beat Oak
+    Elm beat Oak
+    Oak beat Elm
+    """
+
+  stdout = """
+    Final seeding
+
+    Seed  Team  Record  Decided by
+       1  Ash      4-0  Conference record
+       2  Elm      1-3  UNBROKEN TIE
+       -  Oak      1-3  UNBROKEN TIE
+
+    Seed 1: Ash (4-0)
+      No other team has a conference percentage of 1.
+
+    Seed 2: Elm (1-3)
+      Elm and Oak share a conference percentage of 1/4.
+      Step 1 for any tie: record among tied teams
+        Elm 1-1 (1/2), Oak 1-1 (1/2).
+        Nobody separates.
+      UNBROKEN TIE: the procedure has no more steps. No winner is picked.
+      Elm takes seed 2 in any order, as the only eligible team in this tie.
+
+    Ineligible: Oak (1-3)
+      Elm and Oak share a conference percentage of 1/4.
+      Step 1 for any tie: record among tied teams
+        Elm 1-1 (1/2), Oak 1-1 (1/2).
+        Nobody separates.
+      UNBROKEN TIE: the procedure has no more steps. No winner is picked.
+
+    """
+
+  with_files(head_to_head, season, () => {
+    expect run_command("p r") == CommandResult { exit_code: 1, stdout }
+  })
+}
+
+const example_procedure: Str = embed "../examples/procedure.txt"
+
+test "a seed can be certain in a circular test too" with scenarios {
+  with_files(example_procedure, "{example_results}ineligible: Cedar\n", () => {
+    run = run_command("p r --explain BAA")
+    expect run.exit_code == 1
+    expect run.stdout.contains(
+      "picked.\n  Elm Tech takes seed 1 in any order, as the only eligible team in this tie.\n\n"
+    )
+    expect run.stdout.count("the only eligible team") == 1
+  })
+}
+
 test "a wrong ineligible line is refused, and so is a file with no eligible team" with scenarios {
   with_files(full_procedure, "", () => {
     write_file("r", "teams: Ash, Elm, Oak\nineligible: Ash\nAsh beat Elm\nineligible: Oak, ash\n")

@@ -256,6 +256,12 @@ fn Page.expect_account(edit self, world: World, standings: Standings, subjects: 
   for visit in standings.visits[team] { @expect_visit(world, visit, team) }
   if tied.size > 1 {
     @expect_line("  {why_open(world, standings, tied)} No winner is picked.")
+
+    // An account that leaves the tie open has to say so if its seed is still certain.
+    if standings.given(world, team) is [seed] {
+      reason = "as the only eligible team in this tie"
+      @expect_line("  {world.names[team]} takes seed {seed} in any order, {reason}.")
+    }
   }
 }
 

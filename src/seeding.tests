@@ -181,7 +181,13 @@ test "ties that wait on each other match the model's, in circles of every length
 test "the seeds and their reasoning match the model's when some teams are ineligible" {
   set_time_limit(120s)
   var rng = random.new(3)
-  var unseen: List<Text> = ["takes no seed", "tied for no seed", "tied for seed ", "tied for seeds"]
+  var unseen: List<Text> = [
+    "takes no seed",
+    "tied for no seed",
+    "tied for seed ",
+    "tied for seeds",
+    "the only eligible team",
+  ]
   for round in 0..3000 {
     world = if round % 4 == 0 { tangled_world(edit rng) } else { random_world(edit rng) }
     (_, report) = checked_seeding(world.with_ineligible(edit rng), edit rng)

@@ -1,8 +1,7 @@
 # Notes
 
 ## Open questions
-- Should an open tie give exit code 1 if it has just one eligible team, or none? It leaves no seed in
-  doubt, but nothing was said of the exit code, so for now it's reported like any other and gives 1.
+None.
 
 ## Rules that must always hold
 1. Every team is in the seeding exactly once, even if it takes no seed.

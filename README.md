@@ -100,6 +100,9 @@ are in order it's passed over, and the others are seeded 1, 2, 3 and so on.
 Its account is headed `Ineligible: Ash (5-1)`, and the reasoning says `Ash takes no seed`. Teams stay
 tied for the seeds of the eligible ones among them, which may be `no seed`. A tie that stays open is
 still reported, and gives exit code 1, even if it has too few eligible teams to leave a seed in doubt.
+If it has just one, that team's account ends with a line such as this:
+
+    Elm takes seed 2 in any order, as the only eligible team in this tie.
 
 It keeps its place in the list of combinations, as in `1 Elm, - Ash, 2 Oak`, and is left out of the
 possible seeds. With `--scenarios` it's on every `Out:` line, and prizes go by the seeds that are

@@ -111,17 +111,25 @@ fn with_record(season: Season, team: Team) -> Text {
   "{season.names[team]} ({season.conference_record(team)})"
 }
 
+// Returns no text unless the place is an open tie that leaves its one seed in no doubt.
+fn certain_seed_line(season: Season, own: Place, eligible: [Team], seed: Int) -> Text {
+  if not own.is_tie() or eligible.size != 1 { return "" }
+  name = season.names[eligible[0]]
+  "  {name} takes seed {seed} in any order, as the only eligible team in this tie.\n"
+}
+
 // A place's eligible teams share one account, and each of the others has its own.
-fn headings(season: Season, own: Place, first: Int) -> List<Text> {
+fn accounts(season: Season, own: Place, first: Int, body: Str) -> List<Text> {
   eligible = own.teams.filter(team => season.is_eligible(team))
   var found = List<Text>()
   for team in own.teams {
     if not season.is_eligible(team) {
-      found.push("Ineligible: {with_record(season, team)}")
+      found.push("Ineligible: {with_record(season, team)}\n{body}")
     } else if team == eligible[0] {
       title = if eligible.size == 1 { "Seed" } else { "Seeds" }
       holders = eligible.map(holder => with_record(season, holder))
-      found.push("{title} {seed_range(first, eligible.size)}: {joined(holders)}")
+      heading = "{title} {seed_range(first, eligible.size)}: {joined(holders)}"
+      found.push("{heading}\n{body}{certain_seed_line(season, own, eligible, first)}")
     }
   }
 
@@ -135,7 +143,5 @@ pub fn explain(procedure: Procedure, season: Season, places: [Place], index: Siz
   if why_open(season, places, index) is some(reason) { lines.push("{reason} No winner is picked.") }
 
   body = lines.map(line => "  {line}\n").join("")
-  headings(season, own, first_seed(season, places, index))
-    .map(heading => "{heading}\n{body}")
-    .join("\n")
+  accounts(season, own, first_seed(season, places, index), body).join("\n")
 }

@@ -594,6 +594,39 @@ test "with no games left, every prize is settled or in an open tie" with scenari
   })
 }
 
+test "a name with the word and is quoted where it could pass for two teams" with scenarios {
+  season = """
+    teams: Washington and Lee, Roanoke, Emory And Henry, Franklin and Marshall, Randolph
+    Washington and Lee beat Roanoke
+    Washington and Lee beat Emory And Henry
+    Washington and Lee beat Franklin and Marshall
+    Washington and Lee beat Randolph
+    Roanoke beat Emory And Henry
+    Roanoke beat Randolph
+    Franklin and Marshall beat Emory And Henry
+    Franklin and Marshall beat Randolph
+    Randolph beat Emory And Henry
+    Roanoke vs Franklin and Marshall
+    """
+
+  stdout = """
+    Scenarios, with 1 game left
+
+    Bye (seeds 1-2)
+      Clinched: "Washington and Lee"
+      Franklin and Marshall gets it in 1 of 2, and needs no help:
+        if Franklin and Marshall beats Roanoke
+      Roanoke gets it in 1 of 2, and needs no help:
+        if Roanoke beats Franklin and Marshall
+      Out: "Emory And Henry" and Randolph
+
+    """
+
+  with_files("prize Bye: seeds 1-2\n{head_to_head}", season, () => {
+    expect run_command("p r --scenarios") == CommandResult { stdout }
+  })
+}
+
 test "--scenarios gives the warning, and isn't troubled by a tie within a prize" with scenarios {
   stdout = """
     Scenarios, with 1 game left

@@ -462,9 +462,34 @@ fn Page.expect_block(edit self, world: World, team: Int, shares: [Share], wanted
   }
 }
 
+// Reads names as a person would: outside quotes, a comma or any "and" ends one.
+fn names_read_from(list: Str) -> List<Text> {
+  var found = List<Text>()
+  for index, part in list.split('"').list() {
+    if index % 2 == 1 {
+      found.push(part)
+      continue
+    }
+
+    words = part.replace(",", " and").words().map(word => "{word}")
+    for run in words.split_where(word => word.lower_ascii() == "and") {
+      if not run.is_empty() { found.push(run.join(" ")) }
+    }
+  }
+
+  found
+}
+
 fn Page.expect_settled(edit self, world: World, shares: [List<Share>], label: Str, wanted: Share) {
   teams = world.teams().filter(team => shares[team].all(own => own == wanted))
-  if not teams.is_empty() { @expect_line("  {label}: {named(world, teams)}") }
+  if teams.is_empty() { return }
+
+  // The line reads back as just these teams, and has no quotes that aren't needed for that.
+  names = alphabetical(world, teams).map(team => world.names[team])
+  line = @next_line()
+  expect names_read_from(line.trim_prefix("  {label}: ")) == names
+  shown = names.map(name => if names_read_from(name) == [name] { name } else { "\"{name}\"" })
+  expect line == "  {label}: {in_words(shown)}"
 }
 
 fn Page.expect_prize(edit self, world: World, endings: [Standings], prize: Span) {

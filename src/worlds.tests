@@ -133,11 +133,14 @@ fn random_rankings(edit rng: random.Rng, team_count: Size) -> Map<Kind, List<Int
   rankings
 }
 
+// Some have "and" as a word, and some only as part of one.
+const team_names: List<Text> = [
+  "Ash", "birch State", "Cedar Island", "Date Palm", "elm", "Fir and Pine", "Gum AND Teak",
+  "Holly-and-Oak", "Ivy And", "juniper", "Koa Andes", "and Larch", "Route 66", "Yew",
+]
+
 fn random_names(edit rng: random.Rng, team_count: Size) -> List<Text> {
-  var names =
-    "Ash,birch State,Cedar,Date Palm,elm,Fir,Gum,Holly,Ivy,juniper,Koa,Larch,Route 66,Yew".split(
-      ','
-    ).map(name => "{name}")
+  var names = team_names
   rng.shuffle(edit names)
   names.truncate(team_count)
   names

@@ -68,6 +68,7 @@ None.
   range, even where that runs past the last seed.
 - An open tie that's wholly inside or outside each prize isn't shown by `--scenarios`, so it doesn't
   change the exit code. Nor does an open tie in the seeding so far.
+- Only spaces divide a name into words, so Lewis-and-Clark isn't put in quotes by `--scenarios`.
 - A file that leaves no team eligible is refused without a line number, as one with no teams is.
 - In an open tie, the eligible teams share their seeds and one account, and each ineligible team has
   its own account. The rows stay in alphabetical order, and the accounts follow their first rows.

@@ -53,7 +53,8 @@ report. With no prizes, each seed is one. examples/scenarios.txt has a whole pag
 In one combination, a team *gets* a prize if its seed, or every seed that it shares in an open tie,
 is in the prize. If only some are, it's *in an open tie for it*. A team with the same outcome in every
 combination is on the `Clinched:`, `Open tie:` or `Out:` line. The others come between, with the
-most combinations first.
+most combinations first. On those three lines alone, a name that has the word `and`, in any case, is
+put in double quotes, as in `Clinched: "Washington and Lee"`.
 
 Each `if` or `or` line is a *way*: results that guarantee the outcome whatever happens in the other
 games, and of which none can be dropped. Every way is listed, the shortest first. A team *needs no

@@ -6,7 +6,7 @@ import ./procedure { Procedure }
 import ./prospects { Chance, Prospect }
 import ./season { Season }
 import ./ways { Way }
-import ./wording { joined, names, seeds }
+import ./wording { joined, seeds }
 
 fn headed_prizes(procedure: Procedure, season: Season) -> List<(Text, Prize)> {
   if procedure.prizes.is_empty() {
@@ -75,9 +75,15 @@ fn blocks(season: Season, team: Team, gets: Chance, open_tie: Chance, total: Int
   text
 }
 
+// In a bare list, a name such as Washington and Lee would read as two teams.
+fn listed_name(name: Str) -> Text {
+  if name.words().any(word => word.equals_no_case_ascii("and")) { "\"{name}\"" } else { name }
+}
+
 fn settled_line(season: Season, by_team: [Prospect], label: Str, outcome: Outcome) -> Text {
   teams = season.teams().filter(team => by_team[team] == :settled(outcome))
-  if teams.is_empty() { "" } else { "  {label}: {names(season, teams)}\n" }
+  if teams.is_empty() { return "" }
+  "  {label}: {joined(teams.map(team => listed_name(season.names[team])))}\n"
 }
 
 // Teams with equal chances stay in alphabetical order.

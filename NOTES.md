@@ -11,7 +11,7 @@ None.
 5. Neither the order of the file nor a team's name ever decides a seed.
 6. An unbroken tie or a circular test is reported, and no winner is picked.
 7. Each combination of winners is listed once, with the seeding that those results would give.
-8. A results file in which a `#` before a digit would hide part of a line is never seeded.
+8. A results file is never seeded if a line's first `#` comes directly before a digit.
 9. For input that's accepted, the warning is given if and only if two teams have different numbers
    of games, played and left together, and it changes no seed.
 10. Every way that `--scenarios` prints is true, by the seedings that the list of combinations

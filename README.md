@@ -77,7 +77,8 @@ one or two seconds. Each further game about doubles the time, and the memory for
 A line is refused if its first `#` is directly followed by a digit, as in `#5 Alder 71, Cedar 64` or
 `PS #1`, since a comment there could hide a game or part of a name. Remove the `#`, or put a space
 after it to begin a comment. The procedure file has the same rule, as for `1. ranking Draw #2`, except
-where only indentation comes before the `#`.
+where only indentation comes before the `#`. Only a line's first `#` is checked, so
+`#T5 Elm 71, #9 Ash 64` is a comment.
 
 A result that's pasted twice, or a `vs` line that's left in after its result, counts as another game.
 So if the teams don't all have the same number of games, one line on standard error says so:
@@ -85,14 +86,17 @@ So if the teams don't all have the same number of games, one line on standard er
     tiebreak: warning: teams have unequal numbers of games, played and left: 3 for Alder and Cedar; 2 for Birch State
 
 It comes before the report, also with `--explain` or `--scenarios`, and isn't written for input
-that's refused. It changes neither the report nor the exit code, even if it can't be written. A slip
-that leaves the counts equal isn't noticed, and a schedule that's really uneven is warned about too.
+that's refused. It changes neither the report nor the exit code, even if it can't be written. A
+schedule that's really uneven is warned about too. A slip that leaves the counts equal isn't noticed,
+such as a whole round that's doubled or left out. Nor is a score that's cut short, so `Ash 71, Elm 8`
+is a win for Ash.
 
 ## Ineligible teams
 
 A team that's barred from the tournament stays in the file, and is named on an `ineligible:` line.
 Its games count, and it takes part in tiebreakers like any other, also as an opponent. Once the teams
-are in order it's passed over, and the others are seeded 1, 2, 3 and so on.
+are in order it's passed over, and the others are seeded 1, 2, 3 and so on. So a ranking has to list
+a tie's ineligible teams too, or that tie stays open.
 
     Seed  Team  Record  Decided by
        -  Ash      5-1  Conference record
@@ -146,10 +150,11 @@ that fits it, or else goes on to the next step. An instruction begins `when a te
 for the group's new size), `repeat this step` or `go on`. One that's indented under a step is for
 that step, and is tried first. Any other is for its whole section.
 
-**To switch a step off,** put a `#` before it, as in `#2. ranking Draw`, and renumber the later
-steps. Switch its instructions off too, or move them. One that's left under it is refused if it's
-indented deeper than the nearest working step above, or than step 1 if none is above. Any line that
-begins with `#`, any spaces or tabs, a number, a full stop and a space counts as such a step.
+**To switch a step off,** put a `#` before it, as in `#2. ranking Draw`. The later steps have to be
+renumbered, or the file is refused. Switch its instructions off too, or move them. One that's left
+under it is refused if it's indented deeper than the nearest working step above, or than step 1 if
+none is above. Any line that begins, after its indentation, with `#`, any spaces or tabs, a number, a
+full stop and a space counts as a step that's switched off.
 
 **When opponents are tied themselves,** the two `each` tests wait for that tie to be broken, if its
 order would change that step's answer. Add `, taking ties together` to count teams with the same
@@ -221,8 +226,9 @@ Only tested, against a model that shares no code with the program:
 - That neither names nor the order of the results file decide a seed. Both are shuffled in those runs.
 - The printed list, the possible seeds, `--explain` for every combination, the warning and the exit
   code, on 300 conferences with up to 4 games left. The list is also compared with 10 and 11 games left.
+  What's said in place of the list is tested for every number of games left up to 70.
 - Every line of `--scenarios`, its warning and its exit code, on 600 conferences with random prizes
-  and up to 6 games left.
+  and up to 6 games left. The `Clinched:`, `Open tie:` and `Out:` lines are read back into teams.
 - All of those again with teams marked at random, on another 3,000, 200 and 360 conferences. That
   covers the seeds that are printed, and that marking a team changes no record and reorders nobody.
   The table is also compared with the one for the same file without its marks.

@@ -1,5 +1,8 @@
 # Reviews
 
+The owner has answered questions 1 to 11 below. 2, 6, 7, 9 and 10 were fixed. The others stay as the
+program has them, and README.md gives each limit.
+
 ## 2027-01-08, at 3752727: no bug found
 
 Tried on the built program:

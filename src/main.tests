@@ -1,23 +1,13 @@
 // These tests run the real main on a simulated machine.
 import random
 import server/scenarios { CommandResult, run_command, start_command, write_file }
-import ./audit { Page, warning }
-import ./model
-import ./samples { interlocked_ties, results, three_way_tie, unclear_hash, under_switched_off_step }
-import ./worlds { Span, World, random_world, round_robin, tangled_world }
-
-const restarting = """
-  for 2 teams:
-    1. record among tied teams
-  for 3 teams:
-    1. record among tied teams, if all have met
-    when a team separates, start over
-  """
-
-// Runs the scene with the procedure in the file p, and the results in the file r.
-fn with_files(procedure: Str, season: Str, scene: fn()) {
-  scenarios.run(main, autostart: false, files: [("p", procedure), ("r", season)], scene)
+import ./audit { warning }
+import ./runs { check_last_weekend, checked_run, expect_open_tie, refused, with_files }
+import ./samples {
+  example_procedure, example_results, head_to_head, restarting, stale_fixture, two_games_left,
+  interlocked_ties, results, three_way_tie, unclear_hash, under_switched_off_step,
 }
+import ./worlds { Span, World, random_world, round_robin, tangled_world }
 
 test "every seed is explained" with scenarios {
   stdout = """
@@ -67,14 +57,6 @@ test "every seed is explained" with scenarios {
   stderr = warning("13 for D; 8 for A, B and C; 3 for E")
   with_files(restarting, results(three_way_tie), () => {
     expect run_command("p r") == CommandResult { stdout, stderr }
-  })
-}
-
-fn expect_open_tie(procedure: Str, season: Str, phrases: [Str]) {
-  with_files(procedure, season, () => {
-    run = run_command("p r")
-    expect run.exit_code == 1
-    for phrase in phrases { expect run.stdout.contains(phrase) }
   })
 }
 
@@ -162,10 +144,6 @@ test "a ranking that's missing or incomplete isn't skipped" with scenarios {
   ])
 }
 
-fn refused(message: Str) -> CommandResult {
-  CommandResult { exit_code: 2, stderr: "tiebreak: {message}\n" }
-}
-
 test "bad input is refused, with its file and line" with scenarios {
   with_files(restarting, "teams: A, B\nA beat A", () => {
     expect run_command("p r") == refused("r:2: a team can't play itself")
@@ -176,8 +154,6 @@ test "bad input is refused, with its file and line" with scenarios {
     expect run_command("empty r") == refused("empty: the procedure is empty")
   })
 }
-
-const head_to_head = "for any tie:\n  1. record among tied teams\n"
 
 test "a score with a poll rank is refused, and isn't dropped" with scenarios {
   season = """
@@ -236,8 +212,6 @@ test "any other # begins a comment, and can switch a step off" with scenarios {
     expect run_command("p r") == CommandResult { stdout }
   })
 }
-
-const example_results: Str = embed "../examples/results.txt"
 
 test "an instruction under a step that's switched off isn't given to the step above"
     with scenarios {
@@ -313,8 +287,6 @@ test "a step can be switched off with its instruction, above one of the section'
     expect run_command("p r") == CommandResult { stdout }
   })
 }
-
-const stale_fixture = "teams: Oak, Elm, Ash\nAsh beat Oak\nElm beat Oak\nElm 70, Ash 60\nAsh vs Elm"
 
 test "a vs line that's left in after its result is warned about" with scenarios {
   stdout = """
@@ -416,8 +388,6 @@ test "the warning names a team that has no games" with scenarios {
     expect run_command("p r") == CommandResult { stdout, stderr }
   })
 }
-
-const two_games_left = "AB B?C C?A"
 
 test "each combination of winners is listed with its seeding" with scenarios {
   listing = """
@@ -1048,8 +1018,6 @@ test "the only eligible team in an open tie is told that its seed is certain" wi
   })
 }
 
-const example_procedure: Str = embed "../examples/procedure.txt"
-
 test "a seed can be certain in a circular test too" with scenarios {
   with_files(example_procedure, "{example_results}ineligible: Cedar\n", () => {
     run = run_command("p r --explain BAA")
@@ -1216,42 +1184,6 @@ test "an open tie with an ineligible team leaves no prize in doubt" with scenari
   with_files(head_to_head, results("AB BA") + "ineligible: A", () => {
     expect run_command("p r --scenarios") == CommandResult { stdout }
   })
-}
-
-// Checks a run's exit code and the seeding that it prints first, and returns the rest of its
-// output.
-fn checked_run(arguments: Str, heading: Str, world: World) -> Page {
-  run = run_command(arguments)
-  expected = model.final_standings(world)
-  has_open_tie = Set.of(expected.seeds).size < world.names.size
-  expect (run.exit_code, run.stderr)
-    == (if has_open_tie { 1 } else { 0 }, audit.standard_error(world))
-
-  var page = Page(run.stdout)
-  page.expect_line(heading)
-  page.expect_line("")
-  page.expect_seeding(world, expected)
-  page
-}
-
-// Checks all that the command prints for a conference, and all that it explains.
-fn check_last_weekend(world: World, edit rng: random.Rng) {
-  write_file("p", world.procedure_text(edit rng))
-  write_file("r", world.results_text(edit rng))
-  count = world.fixtures.size
-  if count == 0 {
-    return checked_run("p r", "Final seeding", world).expect_end()
-  }
-
-  heading = "Seeding so far, with {count} {if count == 1 { "game" } else { "games" }} left"
-  var page = checked_run("p r", heading, world)
-  page.expect_outlook(world)
-  page.expect_end()
-
-  for code in audit.codes(count) {
-    title = "Seeding for {audit.combination_title(world, code)}"
-    checked_run("p r --explain {code}", title, world.after(code)).expect_end()
-  }
 }
 
 test "the list, the possible seeds and each explanation match the model's" with scenarios {

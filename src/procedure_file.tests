@@ -1,7 +1,7 @@
 import random
 import unicode
 import ./procedure { Position }
-import ./samples { under_switched_off_step }
+import ./samples { head_to_head, under_switched_off_step }
 import ./worlds { random_world }
 
 test "a tie starts in the section for its size" {
@@ -207,17 +207,15 @@ test "a switched-off step reaches to the next step or section, and no further" {
     .contains("tabs and spaces")
 }
 
-const one_section = "for any tie:\n  1. record among tied teams\n"
-
 test "prizes keep their order, and may overlap or run past the last seed" {
   parsed = parse("""
     PRIZE Bye: Seeds 1-2
       prize  Top   seed :seed 1 # at home
     prize for the rest, 3-99: seeds 3-99
-    {one_section}
+    {head_to_head}
     """)
 
-  expect parsed.sections == parse(one_section).sections
+  expect parsed.sections == parse(head_to_head).sections
   expect parsed.prizes == [
     Prize { name: "Bye", seeds: Seeds { first: 1, last: 2 } },
     Prize { name: "Top seed", seeds: Seeds { first: 1, last: 1 } },
@@ -226,7 +224,7 @@ test "prizes keep their order, and may overlap or run past the last seed" {
 }
 
 fn prize_refusal(line: Str) -> Text {
-  _ = parse("prize Été: seed 1\n{line}\n{one_section}") catch mistake {
+  _ = parse("prize Été: seed 1\n{line}\n{head_to_head}") catch mistake {
     expect mistake.line_number == 2
     return mistake.message
   }

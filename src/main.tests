@@ -7,7 +7,7 @@ import ./samples {
   example_procedure, example_results, head_to_head, restarting, stale_fixture, two_games_left,
   interlocked_ties, results, three_way_tie, unclear_hash, under_switched_off_step,
 }
-import ./worlds { Span, World, random_world, round_robin, tangled_world }
+import ./worlds { Span, World, last_weekend, random_world, round_robin }
 
 test "every seed is explained" with scenarios {
   stdout = """
@@ -1188,24 +1188,12 @@ test "an open tie with an ineligible team leaves no prize in doubt" with scenari
 
 test "the list, the possible seeds and each explanation match the model's" with scenarios {
   set_time_limit(120s)
-  var rng = random.new(each(0..6))
+  has_ineligible = each(false, true)
+  var rng = random.new(if has_ineligible { each(100..104) } else { each(0..6) })
   with_files("", "", () => {
     for round in 0..50 {
-      world = if round % 4 == 0 { tangled_world(edit rng) } else { random_world(edit rng) }
-      check_last_weekend(world.with_games_left(edit rng, round % 5), edit rng)
-    }
-  })
-}
-
-test "the list and each explanation match the model's when some teams are ineligible"
-    with scenarios {
-  set_time_limit(120s)
-  var rng = random.new(each(100..104))
-  with_files("", "", () => {
-    for round in 0..50 {
-      world = if round % 4 == 0 { tangled_world(edit rng) } else { random_world(edit rng) }
-      unfinished = world.with_games_left(edit rng, round % 5)
-      check_last_weekend(unfinished.with_ineligible(edit rng), edit rng)
+      world = last_weekend(edit rng, round, has_ineligible, most_left: 4)
+      check_last_weekend(world, edit rng)
     }
   })
 }
@@ -1266,23 +1254,12 @@ fn check_scenarios(world: World, edit rng: random.Rng) {
 
 test "what each team needs matches the model's" with scenarios {
   set_time_limit(120s)
-  var rng = random.new(each(0..10))
+  has_ineligible = each(false, true)
+  var rng = random.new(if has_ineligible { each(100..105) } else { each(0..10) })
   with_files("", "", () => {
     for round in 0..60 {
-      world = if round % 4 == 0 { tangled_world(edit rng) } else { random_world(edit rng) }
-      check_scenarios(world.with_games_left(edit rng, round % 7), edit rng)
-    }
-  })
-}
-
-test "what each team needs matches the model's when some teams are ineligible" with scenarios {
-  set_time_limit(120s)
-  var rng = random.new(each(100..105))
-  with_files("", "", () => {
-    for round in 0..60 {
-      world = if round % 4 == 0 { tangled_world(edit rng) } else { random_world(edit rng) }
-      unfinished = world.with_games_left(edit rng, round % 7)
-      check_scenarios(unfinished.with_ineligible(edit rng), edit rng)
+      world = last_weekend(edit rng, round, has_ineligible, most_left: 6)
+      check_scenarios(world, edit rng)
     }
   })
 }

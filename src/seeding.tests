@@ -5,7 +5,7 @@ import ./procedure_file
 import ./report { seeding_report }
 import ./results_file
 import ./samples { interlocked_ties, order, three_way_tie }
-import ./worlds { World, random_world, tangled_world }
+import ./worlds { World, random_world, tangled_world, world_for_round }
 
 const among = "record among tied teams"
 const one_step = "for any tie:\n1. {among}"
@@ -189,8 +189,8 @@ test "the seeds and their reasoning match the model's when some teams are inelig
     "the only eligible team",
   ]
   for round in 0..3000 {
-    world = if round % 4 == 0 { tangled_world(edit rng) } else { random_world(edit rng) }
-    (_, report) = checked_seeding(world.with_ineligible(edit rng), edit rng)
+    world = world_for_round(edit rng, round).with_ineligible(edit rng)
+    (_, report) = checked_seeding(world, edit rng)
     unseen.retain(phrase => not report.contains(phrase))
   }
 

@@ -227,6 +227,11 @@ pub fn tangled_world(edit rng: random.Rng) -> World {
   }
 }
 
+// The conference for one round of a long comparison with the model. Every fourth is tangled.
+pub fn world_for_round(edit rng: random.Rng, round: Size) -> World {
+  if round % 4 == 0 { tangled_world(edit rng) } else { random_world(edit rng) }
+}
+
 // Takes back some of the games, so that one combination of winners leads to the world as it was.
 pub fn World.with_games_left(self, edit rng: random.Rng, at_most: Size) -> World {
   var games = copy @games
@@ -242,6 +247,17 @@ pub fn World.with_ineligible(self, edit rng: random.Rng) -> World {
   rng.shuffle(edit teams)
   teams.truncate(if rng.below(2) == 0 { 1 } else { 1 + rng.below(@names.size - 1) })
   World { ..self, ineligible: teams }
+}
+
+// From round to round, the number of games left goes from 0 up to `most_left`, and begins again.
+pub fn last_weekend(
+  edit rng: random.Rng,
+  round: Size,
+  has_ineligible: Bool,
+  most_left: Size,
+) -> World {
+  world = world_for_round(edit rng, round).with_games_left(edit rng, round % (most_left + 1))
+  if has_ineligible { world.with_ineligible(edit rng) } else { world }
 }
 
 // In a code, A means that the team that's named first wins.

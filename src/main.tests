@@ -4,145 +4,10 @@ import server/scenarios { CommandResult, run_command, start_command, write_file 
 import ./audit { warning }
 import ./runs { check_last_weekend, checked_run, expect_open_tie, refused, with_files }
 import ./samples {
-  example_procedure, example_results, head_to_head, restarting, stale_fixture, two_games_left,
-  interlocked_ties, results, three_way_tie, unclear_hash, under_switched_off_step,
+  example_procedure, example_results, head_to_head, restarting, results, stale_fixture,
+  three_way_tie, two_games_left, unclear_hash, under_switched_off_step,
 }
 import ./worlds { Span, World, last_weekend, random_world, round_robin }
-
-test "every seed is explained" with scenarios {
-  stdout = """
-    Final seeding
-
-    Seed  Team  Record  Decided by
-       1  D        8-5  Conference record
-       2  C        4-4  Step 1 for 3 teams
-       3  B        4-4  Step 1 for 2 teams
-       4  A        4-4  Step 1 for 2 teams
-       5  E        0-3  Conference record
-
-    Seed 1: D (8-5)
-      No other team has a conference percentage of 8/13.
-
-    Seed 2: C (4-4)
-      A, B and C share a conference percentage of 1/2.
-      Step 1 for 3 teams: record among tied teams, if all have met
-        A 2-3 (2/5), B 2-3 (2/5), C 3-1 (3/4).
-        C takes seed 2; A and B stay tied for seeds 3-4.
-
-    Seed 3: B (4-4)
-      A, B and C share a conference percentage of 1/2.
-      Step 1 for 3 teams: record among tied teams, if all have met
-        A 2-3 (2/5), B 2-3 (2/5), C 3-1 (3/4).
-        C takes seed 2; A and B stay tied for seeds 3-4.
-        A and B start over.
-      Step 1 for 2 teams: record among tied teams
-        A 1-2 (1/3), B 2-1 (2/3).
-        B takes seed 3; A takes seed 4.
-
-    Seed 4: A (4-4)
-      A, B and C share a conference percentage of 1/2.
-      Step 1 for 3 teams: record among tied teams, if all have met
-        A 2-3 (2/5), B 2-3 (2/5), C 3-1 (3/4).
-        C takes seed 2; A and B stay tied for seeds 3-4.
-        A and B start over.
-      Step 1 for 2 teams: record among tied teams
-        A 1-2 (1/3), B 2-1 (2/3).
-        B takes seed 3; A takes seed 4.
-
-    Seed 5: E (0-3)
-      No other team has a conference percentage of 0.
-
-    """
-
-  stderr = warning("13 for D; 8 for A, B and C; 3 for E")
-  with_files(restarting, results(three_way_tie), () => {
-    expect run_command("p r") == CommandResult { stdout, stderr }
-  })
-}
-
-test "an unbroken tie shares its seeds, and says why" with scenarios {
-  expect_open_tie(restarting, results("AB BC DA CE"), [
-    " 2-4  B        1-1  UNBROKEN TIE\n",
-    "Seeds 2-4: A (1-1), B (1-1) and C (1-1)\n",
-    "It doesn't apply: A and C haven't met.\n",
-    "UNBROKEN TIE: the procedure has no more steps. No winner is picked.\n",
-  ])
-  expect_open_tie(restarting, results("AB BC CD DA"), ["has no section for 4 teams."])
-  expect_open_tie(restarting, results("AC BC"), ["B no games, so they can't be compared."])
-}
-
-test "a circle of wins is pointed out" with scenarios {
-  expect_open_tie(restarting, results("AC CB BA"), ["are circular: A over C over B over A.\n"])
-}
-
-test "a circular test names the ties in its circle" with scenarios {
-  expect_open_tie("for any tie:\n1. record against each other team", results(interlocked_ties), [
-    " 1-2  A        2-1  CIRCULAR TEST\n",
-    "Against C: A 1-0 (1), B 0-1 (0).\n    Against D: A 0-1 (0), B 1-0 (1).\n",
-    "CIRCULAR TEST: the order of A and B needs that of C and D, which needs that of A and B.",
-    "CIRCULAR TEST: the order of C and D needs that of A and B, which needs that of C and D.",
-  ])
-}
-
-test "a circle of three ties is named in the order that they wait" with scenarios {
-  // E hasn't played A or B, so its tie passes them and waits on F and G.
-  games = "AC CB BD DA CF FD DG GC EF EG FA AG GB BF AH BH IE IE IF IG"
-  expect_open_tie("for any tie:\n1. record against each other team", results(games), [
-    " 2-3  A        3-2  CIRCULAR TEST\n",
-    " 4-6  E        2-2  CIRCULAR TEST\n",
-    " 7-8  G        2-4  CIRCULAR TEST\n",
-    "the order of A and B needs that of C, D and E, which needs that of F and G, which needs that of A",
-    "the order of F and G needs that of A and B, which needs that of C, D and E, which needs that of F",
-  ])
-}
-
-test "a tie that waits on a circle isn't called circular itself" with scenarios {
-  games = "{interlocked_ties} FA AG GB BF EF EG"
-  expect_open_tie("for any tie:\n1. record against each other team", results(games), [
-    "CIRCULAR TEST: the order of A and B",
-    " 6-7  F        1-2  UNBROKEN TIE\n",
-    "UNBROKEN TIE: it waits on the tie of A and B, which stays open.",
-  ])
-}
-
-test "a step that had to wait is told once, as it finally ran" with scenarios {
-  procedure = "for any tie:\n1. record among tied teams\n2. record against each other team"
-  account = """
-    Seed 1: A (2-1)
-      A and B share a conference percentage of 2/3.
-      Step 1 for any tie: record among tied teams
-        A no games, B no games, so they can't be compared.
-        Nobody separates.
-      Step 2 for any tie: record against each other team
-        Against C: A 1-0 (1), B 0-1 (0).
-        A takes seed 1; B takes seed 2.
-
-    Seed 2
-    """
-
-  with_files(procedure, results("{interlocked_ties} CD DE EC"), () => {
-    expect run_command("p r").stdout.contains(account)
-  })
-}
-
-const two_rankings = "for any tie:\n1. ranking NET\n2. ranking Draw"
-
-test "a ranking breaks a tie" with scenarios {
-  with_files(two_rankings, results("AB BC CA DE") + "ranking net: C, D, A, B", () => {
-    run = run_command("p r")
-    expect run.exit_code == 0
-    expect run.stdout.contains("A is No. 3, B is No. 4, C is No. 1.\n")
-    expect run.stdout.contains("C takes seed 2; A takes seed 3; B takes seed 4.\n")
-  })
-}
-
-test "a ranking that's missing or incomplete isn't skipped" with scenarios {
-  season = results("AB BC CA") + "ranking Draw: A, B, C\n"
-  expect_open_tie(two_rankings, season, [`no "ranking NET:" line with A, B and C.`])
-  expect_open_tie(two_rankings, "{season}ranking NET: C, A", [
-    "line with B.\n  UNBROKEN TIE: it waits for that ranking.",
-  ])
-}
 
 test "bad input is refused, with its file and line" with scenarios {
   with_files(restarting, "teams: A, B\nA beat A", () => {

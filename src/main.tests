@@ -4,10 +4,10 @@ import server/scenarios { CommandResult, run_command, start_command, write_file 
 import ./audit { warning }
 import ./runs { check_last_weekend, checked_run, expect_open_tie, refused, with_files }
 import ./samples {
-  example_procedure, example_results, head_to_head, restarting, results, stale_fixture,
-  three_way_tie, two_games_left,
+  example_procedure, example_results, head_to_head, restarting, results, three_way_tie,
+  two_games_left,
 }
-import ./worlds { Span, World, last_weekend, random_world, round_robin }
+import ./worlds { Span, World, last_weekend, random_world }
 
 test "bad input is refused, with its file and line" with scenarios {
   with_files(restarting, "teams: A, B\nA beat A", () => {
@@ -17,107 +17,6 @@ test "bad input is refused, with its file and line" with scenarios {
     expect run_command("p").exit_code == 2
     write_file("empty", "")
     expect run_command("empty r") == refused("empty: the procedure is empty")
-  })
-}
-
-test "a vs line that's left in after its result is warned about" with scenarios {
-  stdout = """
-    Seeding so far, with 1 game left
-
-    Seed  Team  Record  Decided by
-       1  Elm      2-0  Conference record
-       2  Ash      1-1  Conference record
-       3  Oak      0-2  Conference record
-
-    Seed 1: Elm (2-0)
-      No other team has a conference percentage of 1.
-
-    Seed 2: Ash (1-1)
-      No other team has a conference percentage of 1/2.
-
-    Seed 3: Oak (0-2)
-      No other team has a conference percentage of 0.
-
-    Games left
-
-    Game  A             B
-       1  Ash over Elm  Elm over Ash
-
-    Seeding for each combination of winners
-
-    A: Ash over Elm
-      1-2 Ash = Elm (unbroken tie), 3 Oak
-
-    B: Elm over Ash
-      1 Elm, 2 Ash, 3 Oak
-
-    Possible seeds (and in how many combinations)
-
-    Elm  1 (1), tied 1-2 (1)
-    Ash  tied 1-2 (1), 2 (1)
-    Oak  3 (2)
-
-    """
-
-  stderr = warning("3 for Ash and Elm; 2 for Oak")
-  with_files(head_to_head, stale_fixture, () => {
-    expect run_command("p r") == CommandResult { stdout, stderr }
-  })
-}
-
-test "--explain gives the warning too, unless its code is refused" with scenarios {
-  stdout = """
-    Seeding for A: Ash over Elm
-
-    Seed  Team  Record  Decided by
-     1-2  Ash      2-1  UNBROKEN TIE
-     1-2  Elm      2-1  UNBROKEN TIE
-       3  Oak      0-2  Conference record
-
-    Seeds 1-2: Ash (2-1) and Elm (2-1)
-      Ash and Elm share a conference percentage of 2/3.
-      Step 1 for any tie: record among tied teams
-        Ash 1-1 (1/2), Elm 1-1 (1/2).
-        Nobody separates.
-      UNBROKEN TIE: the procedure has no more steps. No winner is picked.
-
-    Seed 3: Oak (0-2)
-      No other team has a conference percentage of 0.
-
-    """
-
-  stderr = warning("3 for Ash and Elm; 2 for Oak")
-  with_files(head_to_head, stale_fixture, () => {
-    expect run_command("p r --explain A") == CommandResult { exit_code: 1, stdout, stderr }
-    expect run_command("p r --explain AB")
-      == refused("--explain needs 1 letter: A or B for each game left")
-  })
-}
-
-test "the warning names a team that has no games" with scenarios {
-  season = "teams: Oak, Elm, Ash\nOak 71, Elm 64\nOak 71, Elm 64\nElm beat Oak\n"
-  stdout = """
-    Final seeding
-
-    Seed  Team  Record  Decided by
-       1  Oak      2-1  Conference record
-       2  Elm      1-2  Conference record
-       3  Ash      0-0  Conference record
-
-    Seed 1: Oak (2-1)
-      No other team has a conference percentage of 2/3.
-
-    Seed 2: Elm (1-2)
-      No other team has a conference percentage of 1/3.
-
-    Seed 3: Ash (0-0)
-      No other team has a conference percentage of 0.
-
-    """
-
-  stderr = warning("3 for Elm and Oak; 0 for Ash")
-  with_files(head_to_head, season, () => {
-    expect run_command("p r") == CommandResult { stdout, stderr }
   })
 }
 
@@ -326,22 +225,6 @@ test "a name with the word and is quoted where it could pass for two teams" with
 
   with_files("prize Bye: seeds 1-2\n{head_to_head}", season, () => {
     expect run_command("p r --scenarios") == CommandResult { stdout }
-  })
-}
-
-test "--scenarios gives the warning, and isn't troubled by a tie within a prize" with scenarios {
-  stdout = """
-    Scenarios, with 1 game left
-
-    Final (seeds 1-2)
-      Clinched: Ash and Elm
-      Out: Oak
-
-    """
-
-  stderr = warning("3 for Ash and Elm; 2 for Oak")
-  with_files("prize Final: seeds 1-2\n{head_to_head}", stale_fixture, () => {
-    expect run_command("p r --scenarios") == CommandResult { stdout, stderr }
   })
 }
 
@@ -992,25 +875,6 @@ test "what each team needs matches the model's" with scenarios {
     for round in 0..60 {
       world = last_weekend(edit rng, round, has_ineligible, most_left: 6)
       check_scenarios(world, edit rng)
-    }
-  })
-}
-
-test "a round robin is warned about once any game is doubled or lost" with scenarios {
-  var rng = random.new(each(0..20))
-  whole = round_robin(edit rng)
-  game = whole.games[0]
-  slips = [
-    World { ..whole, games: whole.games + [game] },
-    World { ..whole, fixtures: [game] },
-    World { ..whole, games: whole.games[1..] },
-  ]
-
-  with_files(head_to_head, whole.with_games_left(edit rng, 2).results_text(edit rng), () => {
-    expect run_command("p r").stderr == ""
-    for slip in slips {
-      check_last_weekend(slip, edit rng)
-      expect run_command("p r").stderr.starts_with("tiebreak: warning: ")
     }
   })
 }

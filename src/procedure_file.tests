@@ -207,6 +207,18 @@ test "a switched-off step reaches to the next step or section, and no further" {
     .contains("tabs and spaces")
 }
 
+test "below a switched-off first step, depth goes by the step that's numbered 1, if any is" {
+  opening = "for any tie:\n  #1. x\n    when a team separates, go on\n  2. ranking A\n"
+  expect verdict(opening).starts_with(`4: expected a line that begins with "1. "`)
+  expect verdict("{opening}  1. ranking B") == "3: {under_switched_off_step}"
+}
+
+test "a switched-off section's own instruction goes to the section above, if it's left on" {
+  instruction = "  when a team separates, start over"
+  expect parse("{head_to_head}#for 2 teams:\n#  1. ranking Draw\n{instruction}")
+    == parse("{head_to_head}{instruction}")
+}
+
 test "prizes keep their order, and may overlap or run past the last seed" {
   parsed = parse("""
     PRIZE Bye: Seeds 1-2

@@ -135,3 +135,87 @@ test "a step can be switched off with its instruction, above one of the section'
     expect run_command("p r") == CommandResult { stdout }
   })
 }
+
+test "a section's instruction may follow a switched-off step, and the step's own comes first"
+    with scenarios {
+  procedure = """
+    for 3 teams:
+      1. record among tied teams
+           when 2 teams remain, repeat this step
+      #2. ranking Draw
+      when a team separates, start over
+    """
+
+  season = """
+    teams: Ash, Elm, Fir, Oak
+    Elm beat Ash
+    Ash beat Oak
+    Oak beat Ash
+    Oak beat Elm
+    Oak beat Elm
+    Ash beat Fir
+    Ash beat Fir
+    Elm beat Fir
+    Elm beat Fir
+    Fir beat Oak
+    """
+
+  account = """
+      Ash, Elm and Oak share a conference percentage of 3/5.
+      Step 1 for 3 teams: record among tied teams
+        Ash 1-2 (1/3), Elm 1-2 (1/3), Oak 3-1 (3/4).
+        Oak takes seed 1; Ash and Elm stay tied for seeds 2-3.
+        Ash and Elm repeat this step.
+      Step 1 for 3 teams: record among tied teams
+        Ash 0-1 (0), Elm 1-0 (1).
+        Elm takes seed 2; Ash takes seed 3.
+    """
+
+  stdout = """
+    Final seeding
+
+    Seed  Team  Record  Decided by
+       1  Oak      3-2  Step 1 for 3 teams
+       2  Elm      3-2  Step 1 for 3 teams
+       3  Ash      3-2  Step 1 for 3 teams
+       4  Fir      1-4  Conference record
+
+    Seed 1: Oak (3-2)
+      Ash, Elm and Oak share a conference percentage of 3/5.
+      Step 1 for 3 teams: record among tied teams
+        Ash 1-2 (1/3), Elm 1-2 (1/3), Oak 3-1 (3/4).
+        Oak takes seed 1; Ash and Elm stay tied for seeds 2-3.
+
+    Seed 2: Elm (3-2)
+    {account}
+
+    Seed 3: Ash (3-2)
+    {account}
+
+    Seed 4: Fir (1-4)
+      No other team has a conference percentage of 1/5.
+
+    """
+
+  with_files(procedure, season, () => { expect run_command("p r") == CommandResult { stdout } })
+}
+
+test "an instruction is still under a switched-off step after one of the section's" with scenarios {
+  procedure = """
+    for any tie:
+      1. record among tied teams
+      #2. ranking Draw
+      when 2 teams remain, go on
+
+           when a team separates, start over
+    """
+
+  season = """
+    teams: Ash, Elm
+    Ash beat Elm
+    """
+
+  with_files(procedure, season, () => {
+    expect run_command("p r") == refused("p:6: {under_switched_off_step}")
+  })
+}

@@ -491,3 +491,75 @@ test "an open tie with an ineligible team leaves no prize in doubt" with scenari
     expect run_command("p r --scenarios") == CommandResult { stdout }
   })
 }
+
+test "a seed that's certain so far can still be shared after the games left" with scenarios {
+  procedure = """
+    for any tie:
+      1. record among tied teams
+    """
+
+  season = """
+    teams: Ash, Elm, Oak
+    Ash beat Elm
+    Elm vs Oak
+    Oak vs Ash
+    ineligible: Elm
+    """
+
+  stdout = """
+    Seeding so far, with 2 games left
+
+    Seed  Team  Record  Decided by
+       1  Ash      1-0  Conference record
+       -  Elm      0-1  UNBROKEN TIE
+       2  Oak      0-0  UNBROKEN TIE
+
+    Seed 1: Ash (1-0)
+      No other team has a conference percentage of 1.
+
+    Ineligible: Elm (0-1)
+      Elm and Oak share a conference percentage of 0.
+      Step 1 for any tie: record among tied teams
+        Elm no games, Oak no games, so they can't be compared.
+        Nobody separates.
+      UNBROKEN TIE: the procedure has no more steps. No winner is picked.
+
+    Seed 2: Oak (0-0)
+      Elm and Oak share a conference percentage of 0.
+      Step 1 for any tie: record among tied teams
+        Elm no games, Oak no games, so they can't be compared.
+        Nobody separates.
+      UNBROKEN TIE: the procedure has no more steps. No winner is picked.
+      Oak takes seed 2 in any order, as the only eligible team in this tie.
+
+    Games left
+
+    Game  A             B
+       1  Elm over Oak  Oak over Elm
+       2  Oak over Ash  Ash over Oak
+
+    Seeding for each combination of winners
+
+    AA: Elm over Oak, Oak over Ash
+      1-2 Ash = - Elm = 1-2 Oak (unbroken tie)
+
+    AB: Elm over Oak, Ash over Oak
+      1 Ash, - Elm, 2 Oak
+
+    BA: Oak over Elm, Oak over Ash
+      1 Oak, 2 Ash, - Elm
+
+    BB: Oak over Elm, Ash over Oak
+      1 Ash, 2 Oak, - Elm
+
+    Possible seeds (and in how many combinations)
+
+    Ash  1 (2), tied 1-2 (1), 2 (1)
+    Oak  1 (1), tied 1-2 (1), 2 (2)
+
+    """
+
+  with_files(procedure, season, () => {
+    expect run_command("p r") == CommandResult { exit_code: 1, stdout }
+  })
+}

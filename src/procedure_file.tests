@@ -1,6 +1,7 @@
 import random
 import unicode
 import ./procedure { Position }
+import ./readings { reading }
 import ./samples { head_to_head, under_switched_off_step }
 import ./worlds { random_world }
 
@@ -34,41 +35,40 @@ test "an indented instruction is its step's, and any other is the whole section'
   expect parsed.action_after(first.next(), 4) == :start_over
 }
 
-fn verdict(file: Str) -> Text {
-  _ = parse(file) catch mistake { return "{mistake.line_number else 0}: {mistake.message}" }
-  "accepted"
-}
+fn summary_of(file: Str) -> Text { reading(file, parse).summary() }
 
-fn refusal(rest: Str) -> Text {
-  verdict("for 3 or more teams:\n  1. record among tied teams\n{rest}")
+fn after_step(rest: Str) -> Text {
+  summary_of("for 3 or more teams:\n  1. record among tied teams\n{rest}")
 }
 
 test "a wrong step is refused" {
-  expect refusal("2. ranking NET: Ash") == "3: a ranking's name can't have a colon"
-  expect refusal("3. record among tied teams").starts_with(`3: expected a line that begins with "2`)
-  expect refusal("2. height").starts_with("3: \"height\" isn't a test. The tests are:\n  record")
+  expect after_step("2. ranking NET: Ash") == "3: a ranking's name can't have a colon"
+  expect after_step("3. record among tied teams")
+    .starts_with(`3: expected a line that begins with "2`)
+  expect after_step("2. height").starts_with("3: \"height\" isn't a test. The tests are:\n  record")
 }
 
 test "a wrong section is refused" {
-  expect refusal("for 2 teams:") == "3: this section has no steps"
-  expect refusal("for 1 teams:") == "3: a tie has at least 2 teams"
-  expect refusal("for two teams:").starts_with(`3: expected "N teams"`)
-  expect refusal("for {each("any tie", "4 teams", "5 or more teams")}:\n1. record among tied teams")
-    == "3: this overlaps the section for 3 or more teams"
+  expect after_step("for 2 teams:") == "3: this section has no steps"
+  expect after_step("for 1 teams:") == "3: a tie has at least 2 teams"
+  expect after_step("for two teams:").starts_with(`3: expected "N teams"`)
+  expect after_step(
+    "for {each("any tie", "4 teams", "5 or more teams")}:\n1. record among tied teams"
+  ) == "3: this overlaps the section for 3 or more teams"
   expect parse("1. record among tied teams") fails Mistake { line_number: some(1), .. }
   expect parse("") fails Mistake { line_number: none, .. }
 }
 
 test "a wrong instruction is refused" {
-  expect refusal("when it rains, go on").starts_with(`3: expected "when a team separates,"`)
-  expect refusal("when a team separates{each("", ", stop")}").starts_with("3: expected a comma")
-  expect refusal("when a team separates, go on\nwhen 2 teams remain, start over")
+  expect after_step("when it rains, go on").starts_with(`3: expected "when a team separates,"`)
+  expect after_step("when a team separates{each("", ", stop")}").starts_with("3: expected a comma")
+  expect after_step("when a team separates, go on\nwhen 2 teams remain, start over")
     .starts_with("4: this would never apply")
-  expect refusal("\twhen a team separates, go on").contains("tabs and spaces")
+  expect after_step("\twhen a team separates, go on").contains("tabs and spaces")
 }
 
 test "a deeper line is refused too, if it doesn't begin with its step's indentation" {
-  expect refusal("\t\t\twhen a team separates, go on").contains("tabs and spaces")
+  expect after_step("\t\t\twhen a team separates, go on").contains("tabs and spaces")
 }
 
 test "every word is read in any case" {
@@ -160,7 +160,7 @@ test "a switched-off step's instruction never goes to another step or the sectio
     expect parse(indented_by(blank, both_off)) == parse(written)
 
     left_on = above + [instruction] + lines[at..]
-    expect verdict(indented_by(blank, left_on)) == "{above.size + 1}: {under_switched_off_step}"
+    expect summary_of(indented_by(blank, left_on)) == "{above.size + 1}: {under_switched_off_step}"
   }
 }
 
@@ -174,7 +174,7 @@ test "under a switched-off step, depth goes by the working step above, or else b
   instruction = "{" ".repeat(depth)}when a team separates, go on\n"
   file = "for any tie:\n{above}{step}{instruction}{below}"
   if depth > step_depth {
-    expect verdict(file) == "{3 + above.count("\n")}: {under_switched_off_step}"
+    expect summary_of(file) == "{3 + above.count("\n")}: {under_switched_off_step}"
   } else {
     expect parse(file) == parse("for any tie:\n{instruction}{one}{two}")
   }
@@ -183,34 +183,35 @@ test "under a switched-off step, depth goes by the working step above, or else b
 test "only a comment that begins as a step does is a switched-off step" {
   instruction = "    when a team separates, go on"
   for comment in ["#2. x", "\t# \t 20. x", "#0. ", "#2. # x", "#{"9".repeat(30)}. x"] {
-    expect refusal("{comment}\n{instruction}") == "4: {under_switched_off_step}"
+    expect after_step("{comment}\n{instruction}") == "4: {under_switched_off_step}"
   }
 
   for comment in [
     "#", "#2", "#2.", "#2.x", "# 4.2 x", "#2 . x", "#. x", "#-2. x", "##2. x", "# a 2. x",
   ] {
-    expect refusal("{comment}\n{instruction}") == "accepted"
+    expect after_step("{comment}\n{instruction}") == "accepted"
   }
 
-  expect refusal("  2. ranking Draw # 3. x\n{instruction}") == "accepted"
+  expect after_step("  2. ranking Draw # 3. x\n{instruction}") == "accepted"
 }
 
 test "a switched-off step reaches to the next step or section, and no further" {
   instruction = "    when a team separates, go on"
-  expect refusal("#2. x\n  when 2 teams remain, go on\n\n{instruction}")
+  expect after_step("#2. x\n  when 2 teams remain, go on\n\n{instruction}")
     == "6: {under_switched_off_step}"
-  expect refusal("#2. x\n  2. ranking Draw\n{instruction}") == "accepted"
-  expect refusal("#2. x\nfor 2 teams:\n{instruction}\n  1. ranking Draw") == "accepted"
-  expect refusal("for 2 teams:\n#1. x\n{instruction}") == "3: this section has no steps"
-  expect refusal("#2. x\n  3. ranking Draw").starts_with(`4: expected a line that begins with "2`)
-  expect refusal("for 2 teams:\n#1. x\n\twhen a team separates, go on\n  1. ranking Draw")
+  expect after_step("#2. x\n  2. ranking Draw\n{instruction}") == "accepted"
+  expect after_step("#2. x\nfor 2 teams:\n{instruction}\n  1. ranking Draw") == "accepted"
+  expect after_step("for 2 teams:\n#1. x\n{instruction}") == "3: this section has no steps"
+  expect after_step("#2. x\n  3. ranking Draw")
+    .starts_with(`4: expected a line that begins with "2`)
+  expect after_step("for 2 teams:\n#1. x\n\twhen a team separates, go on\n  1. ranking Draw")
     .contains("tabs and spaces")
 }
 
 test "below a switched-off first step, depth goes by the step that's numbered 1, if any is" {
   opening = "for any tie:\n  #1. x\n    when a team separates, go on\n  2. ranking A\n"
-  expect verdict(opening).starts_with(`4: expected a line that begins with "1. "`)
-  expect verdict("{opening}  1. ranking B") == "3: {under_switched_off_step}"
+  expect summary_of(opening).starts_with(`4: expected a line that begins with "1. "`)
+  expect summary_of("{opening}  1. ranking B") == "3: {under_switched_off_step}"
 }
 
 test "a switched-off section's own instruction goes to the section above, if it's left on" {
@@ -235,43 +236,38 @@ test "prizes keep their order, and may overlap or run past the last seed" {
   ]
 }
 
-fn prize_refusal(line: Str) -> Text {
-  _ = parse("prize Été: seed 1\n{line}\n{head_to_head}") catch mistake {
-    expect mistake.line_number == 2
-    return mistake.message
-  }
-
-  "accepted"
-}
+fn after_prize(line: Str) -> Text { summary_of("prize Été: seed 1\n{line}\n{head_to_head}") }
 
 test "a prize's name can't be missing, have a colon or be repeated" {
-  expect prize_refusal(each("prize: seed 2", "prize : seed 2")) == "a prize's name is missing"
-  expect prize_refusal(each("prize A: B: seed 2", "prize: B: seed 2", "prize A:: seed 2"))
-    == "a prize's name can't have a colon"
-  expect prize_refusal("prize éTÉ: seed 2") == "the prize éTÉ is given twice"
-  expect prize_refusal(each("prize", "prize seed 2")).starts_with("expected a prize, such as")
+  expect after_prize(each("prize: seed 2", "prize : seed 2")) == "2: a prize's name is missing"
+  expect after_prize(each("prize A: B: seed 2", "prize: B: seed 2", "prize A:: seed 2"))
+    == "2: a prize's name can't have a colon"
+  expect after_prize("prize éTÉ: seed 2") == "2: the prize éTÉ is given twice"
+  expect after_prize(each("prize", "prize seed 2")).starts_with("2: expected a prize, such as")
 }
 
 test "a prize's seeds begin at 1 or later, and a range rises" {
   for first in -2..=3 {
-    expect (prize_refusal("prize A: seed {first}") == "accepted") == (first >= 1)
+    single = after_prize("prize A: seed {first}")
+    expect single.starts_with(if first >= 1 { "accepted" } else { "2: " })
     for last in -2..=3 {
-      expect (prize_refusal("prize A: seeds {first}-{last}") == "accepted") == (1 <= first < last)
+      range = after_prize("prize A: seeds {first}-{last}")
+      expect range.starts_with(if 1 <= first < last { "accepted" } else { "2: " })
     }
   }
 
-  expect prize_refusal("prize A: seeds 0-2") == `expected a seed of 1 or more, but found "0"`
-  expect prize_refusal("prize A: seeds 2-2") == "a range of seeds has to rise"
+  expect after_prize("prize A: seeds 0-2") == `2: expected a seed of 1 or more, but found "0"`
+  expect after_prize("prize A: seeds 2-2") == "2: a range of seeds has to rise"
 }
 
 test "a prize's seeds have to be written in one of the two ways" {
   phrase = each("", "1", "seed", "seed 1-2", "seeds 1", "seeds 1-", "seeds 1-2-3", "seeds 1, 2")
-  expect prize_refusal("prize A: {phrase}").starts_with("expected ")
-  expect prize_refusal("prize A: seeds 1-{"9".repeat(20)}").starts_with("expected a seed")
+  expect after_prize("prize A: {phrase}").starts_with("2: expected ")
+  expect after_prize("prize A: seeds 1-{"9".repeat(20)}").starts_with("2: expected a seed")
 }
 
 test "prizes have to be followed by the sections" {
-  expect refusal("prize Bye: seed 1") == "3: a prize has to come before the first section"
+  expect after_step("prize Bye: seed 1") == "3: a prize has to come before the first section"
   expect parse("prize Bye: seed 1") fails Mistake {
     line_number: none,
     message: "the procedure is empty, apart from its prizes",

@@ -1,3 +1,5 @@
+import ./readings { reading }
+
 test "each way to write a game is read" {
   season = parse("""
     teams: Oak, Ash State
@@ -18,28 +20,23 @@ test "a line may end with a carriage return alone, or with a line separator" {
   expect parse("teams: Ash, Elm\rAsh 70, Elm 60\r").names == ["Ash", "Elm"]
 }
 
-fn refusal(line: Str) -> Text {
-  _ = parse("teams: Ash, Elm\n{line}") catch mistake {
-    expect mistake.line_number == 1 + line.lines().size
-    return mistake.message
-  }
-
-  "accepted"
-}
+fn after_teams(rest: Str) -> Text { reading("teams: Ash, Elm\n{rest}", parse).summary() }
 
 test "a wrong game is refused" {
-  expect refusal("Ash beat Oak") == `"Oak" isn't on a "teams:" line`
-  expect refusal("Ash vs ash") == "a team can't play itself"
-  expect refusal("Ash 70, Elm 70") == "a game can't end level"
-  expect refusal("Ash 70, Elm -3") == `expected a team and its points, but found "Elm -3"`
-  expect refusal("Ash 99999999999999999999, Elm 3").starts_with("expected a team and its points")
-  expect refusal("Ash at Elm").starts_with("expected a game")
+  expect after_teams("Ash beat Oak") == `2: "Oak" isn't on a "teams:" line`
+  expect after_teams("Ash vs ash") == "2: a team can't play itself"
+  expect after_teams("Ash 70, Elm 70") == "2: a game can't end level"
+  expect after_teams("Ash 70, Elm -3") == `2: expected a team and its points, but found "Elm -3"`
+  expect after_teams("Ash 99999999999999999999, Elm 3")
+    .starts_with("2: expected a team and its points")
+  expect after_teams("Ash at Elm").starts_with("2: expected a game")
 }
 
 test "a wrong list of teams is refused" {
-  expect refusal("teams: ELM") == `"ELM" is listed twice`
-  expect refusal("teams: Oak,") == "a team's name is missing"
-  expect refusal("teams: {each("Us vs Them", "beat", "a:b")}").starts_with("a team's name can't")
+  expect after_teams("teams: ELM") == `2: "ELM" is listed twice`
+  expect after_teams("teams: Oak,") == "2: a team's name is missing"
+  expect after_teams("teams: {each("Us vs Them", "beat", "a:b")}")
+    .starts_with("2: a team's name can't")
   expect parse("# nothing") fails Mistake { line_number: none, .. }
 }
 
@@ -50,10 +47,10 @@ test "a ranking keeps its own order, and is found in any case" {
 }
 
 test "a wrong ranking is refused" {
-  expect refusal("ranking NET: Ash, Oak") == `"Oak" isn't on a "teams:" line`
-  expect refusal("ranking NET: Ash, Elm, Ash") == `"Ash" is listed twice`
-  expect refusal("ranking NET: Ash\nranking net: Elm") == "the ranking net is given twice"
-  expect refusal("ranking : Ash").starts_with("a line with a colon")
+  expect after_teams("ranking NET: Ash, Oak") == `2: "Oak" isn't on a "teams:" line`
+  expect after_teams("ranking NET: Ash, Elm, Ash") == `2: "Ash" is listed twice`
+  expect after_teams("ranking NET: Ash\nranking net: Elm") == "3: the ranking net is given twice"
+  expect after_teams("ranking : Ash").starts_with("2: a line with a colon")
 }
 
 test "rankings with names that are alike are kept apart" {
@@ -64,15 +61,15 @@ test "rankings with names that are alike are kept apart" {
 }
 
 test "a name with an accent is one team, in any case and however it's encoded" {
-  expect refusal("teams: San Jos\u{e9}, {each("SAN JOS\u{c9}", "San Jose\u{301}")}")
-    .ends_with("is listed twice")
+  again = each("SAN JOS\u{c9}", "San Jose\u{301}")
+  expect after_teams("teams: San Jos\u{e9}, {again}") == "2: \"{again}\" is listed twice"
   season = parse("teams: Ash, San Jos\u{e9}\nSAN JOSE\u{301} beat Ash")
   expect season.played == [Game { winner: 1, loser: 0 }]
 }
 
 test "the file's own words are only read in lower case" {
   for line in ["Teams: Oak", "Ineligible: Ash", "Ranking NET: Ash", "Ash BEAT Elm", "Ash VS Elm"] {
-    expect refusal(line) != "accepted"
+    expect after_teams(line).starts_with("2: ")
   }
 
   expect parse("teams: Beat Poets, Elm\nElm beat Beat Poets").played
@@ -92,10 +89,12 @@ test "ineligible teams are marked on any lines, by names that match as in games"
 }
 
 test "a wrong list of ineligible teams is refused" {
-  expect refusal("ineligible:{each("", " Ash,", ", Ash", " # Ash")}") == "a team's name is missing"
-  expect refusal("ineligible: Oak") == `"Oak" isn't on a "teams:" line`
-  expect refusal("ineligible: Ash, ASH") == `"ASH" is already marked ineligible`
-  expect refusal("ineligible: Ash\nineligible: Elm, ash") == `"ash" is already marked ineligible`
+  expect after_teams("ineligible:{each("", " Ash,", ", Ash", " # Ash")}")
+    == "2: a team's name is missing"
+  expect after_teams("ineligible: Oak") == `2: "Oak" isn't on a "teams:" line`
+  expect after_teams("ineligible: Ash, ASH") == `2: "ASH" is already marked ineligible`
+  expect after_teams("ineligible: Ash\nineligible: Elm, ash")
+    == `3: "ash" is already marked ineligible`
 }
 
 test "a file has to leave a team eligible" {

@@ -1,9 +1,8 @@
 import random
-import ./procedure { Procedure }
 import ./procedure_file
+import ./readings { reading }
 import ./results_file
 import ./samples { unclear_hash }
-import ./season { Season }
 import ./worlds { random_world }
 
 // These are all of Unicode's line breaks. Editors number lines by the first three.
@@ -48,12 +47,6 @@ test "lines are numbered as an editor numbers them" {
   }
 }
 
-type Reading = accepted(Season) | refused(Mistake)
-
-fn reading(file: Str) -> Reading {
-  Reading.accepted(results_file.parse(file)) catch mistake { Reading.refused(mistake) }
-}
-
 fn is_line_break(character: Char) -> Bool { line_breaks.has("{character}") }
 
 fn text_of(characters: [Char]) -> Text { characters.map(character => "{character}").join("") }
@@ -71,23 +64,16 @@ test "anywhere in the results, a first # is refused just when a digit follows" (
     after = text_of(file[at..])
     line_start = file[..at].find_last_where(is_line_break) else 0
     line_end = at + (file[at..].find_where(is_line_break) else 0)
-    cut_short = reading("{before} {text_of(file[line_end..])}")
+    cut_short = reading("{before} {text_of(file[line_end..])}", results_file.parse)
 
     opening = comment_openings[rng.below(comment_openings.size)]
-    expect reading("{before}#{opening}{after}") == cut_short
+    expect reading("{before}#{opening}{after}", results_file.parse) == cut_short
 
     line_number = 1 + before.count("\n") + before.count("\r") - before.count("\r\n")
-    unclear = Reading.refused(Mistake { line_number, message: unclear_hash })
+    unclear = Mistake { line_number, message: unclear_hash }
     is_in_comment = file[line_start..at].has('#')
-    expect reading("{before}#{digit}{after}") == if is_in_comment { cut_short } else { unclear }
-  }
-}
-
-type ProcedureReading = accepted(Procedure) | refused(Mistake)
-
-fn procedure_reading(file: Str) -> ProcedureReading {
-  ProcedureReading.accepted(procedure_file.parse(file)) catch mistake {
-    ProcedureReading.refused(mistake)
+    expect reading("{before}#{digit}{after}", results_file.parse)
+      == if is_in_comment { cut_short } else { :refused(unclear) }
   }
 }
 
@@ -102,21 +88,21 @@ test "after any text in a procedure, a first # is refused just when a digit foll
     after = text_of(file[at..])
     line_start = file[..at].find_last_where(is_line_break) else 0
     line_end = at + (file[at..].find_where(is_line_break) else 0)
-    with_digit = procedure_reading("{before}#{digit}{after}")
+    with_digit = reading("{before}#{digit}{after}", procedure_file.parse)
     if file[line_start..at].all(character => character.is_space()) {
       // This may switch a step off, which it does with a space after the "#" too.
-      expect with_digit == procedure_reading("{before}# {digit}{after}")
+      expect with_digit == reading("{before}# {digit}{after}", procedure_file.parse)
       continue
     }
 
-    cut_short = procedure_reading("{before} {text_of(file[line_end..])}")
+    cut_short = reading("{before} {text_of(file[line_end..])}", procedure_file.parse)
     is_in_comment = file[line_start..at].has('#')
     opening = comment_openings[rng.below(comment_openings.size)]
-    expect procedure_reading("{before}#{opening}{after}") == cut_short
+    expect reading("{before}#{opening}{after}", procedure_file.parse) == cut_short
 
     line_number = 1 + before.count("\n") + before.count("\r") - before.count("\r\n")
-    unclear = ProcedureReading.refused(Mistake { line_number, message: unclear_hash })
-    expect with_digit == if is_in_comment { cut_short } else { unclear }
+    unclear = Mistake { line_number, message: unclear_hash }
+    expect with_digit == if is_in_comment { cut_short } else { :refused(unclear) }
   }
 }
 

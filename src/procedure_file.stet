@@ -170,7 +170,7 @@ fn add_prize(edit prizes: List<Prize>, line: Line) {
 }
 
 pub fn parse(file: Str) -> Procedure {
-  lines = source.lines(file)
+  lines = source.lines(file, hash_before_digit: :refused_after_text)
   var prizes = List<Prize>(), rest = lines[..]
   while rest.first() is some(line) and is_prize(line) {
     add_prize(edit prizes, line)

@@ -112,7 +112,7 @@ fn add_line(edit season: Season, roster: Roster, line: Line) {
 }
 
 pub fn parse(file: Str) -> Season {
-  lines = source.lines(file, leading_number: :refused)
+  lines = source.lines(file, hash_before_digit: :always_refused)
   var season = Season { names: declared_names(lines) }
   if season.names.is_empty() {
     fail Mistake { line_number: none, message: `expected a line such as "teams: Ash, Elm, Oak"` }

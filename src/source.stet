@@ -16,11 +16,11 @@ pub data Line {
 
 pub fn Line.mistake(self, message: Str) -> Mistake { Mistake { line_number: @number, message } }
 
-// How to read a line that begins with a "#" directly before a digit, as a poll rank or a step
-// that's switched off does. After other text, such a "#" is always refused.
-pub type LeadingNumber = comment | refused
+// Where a line's first "#" is refused, if it comes directly before a digit. At the start of a line,
+// it could be a poll rank that hides a game, but it's also how a step is switched off.
+pub type HashBeforeDigit = always_refused | refused_after_text
 
-fn read_line(number: Int, content: Str, comment: Str?, leading_number: LeadingNumber) -> Line {
+fn read_line(number: Int, content: Str, comment: Str?, hash_before_digit: HashBeforeDigit) -> Line {
   (blanks, _) = unicode.split_prefix_where(content, character => character.is_space())
   line = Line {
     number,
@@ -28,7 +28,7 @@ fn read_line(number: Int, content: Str, comment: Str?, leading_number: LeadingNu
     text: unicode.words(content).join(" "),
   }
 
-  is_allowed = line.text.is_empty() and leading_number is :comment
+  is_allowed = line.text.is_empty() and hash_before_digit is :refused_after_text
   if comment?.get(0) is some('0'..='9') and not is_allowed {
     fail line.mistake(
       `a "#" before a digit is unclear: remove it, or put a space after it to begin a comment`
@@ -49,12 +49,12 @@ fn is_unnumbered_break(character: Char) -> Bool {
 }
 
 // Returns the lines that say something.
-pub fn lines(file: Str, leading_number: LeadingNumber = :comment) -> List<Line> {
+pub fn lines(file: Str, hash_before_digit: HashBeforeDigit) -> List<Line> {
   var found = List<Line>(), comments = List<Text>()
   for index, numbered in file.replace("\r\n", "\n").replace("\r", "\n").lines() {
     for written in unicode.split_where(numbered, is_unnumbered_break) {
       (content, comment) = written.cut('#')
-      line = read_line(index + 1, content, comment, leading_number)
+      line = read_line(index + 1, content, comment, hash_before_digit)
       if not line.text.is_empty() {
         found.push(Line { ..line, comments_above: replace(edit comments, []) })
       } else if comment is some(text) {
@@ -67,8 +67,8 @@ pub fn lines(file: Str, leading_number: LeadingNumber = :comment) -> List<Line> 
 }
 
 test "comments are set apart, and blank lines and extra spaces are dropped" {
-  expect lines("\u{feff}# title\r\n\r\n \tAsh \t beat\u{a0}Elm # at home\r\n")
+  expect lines("\u{feff}# title\r\n\r\n \tAsh \t beat\u{a0}Elm # at home\r\n", :refused_after_text)
     == [Line { number: 3, indentation: " \t", text: "Ash beat Elm", comments_above: [" title"] }]
 }
 
-expect lines("fine\nAsh\u{1b}[2J") fails Mistake { line_number: some(2), .. }
+expect lines("fine\nAsh\u{1b}[2J", :refused_after_text) fails Mistake { line_number: some(2), .. }

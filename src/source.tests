@@ -42,7 +42,7 @@ test "both files mean the same, however their lines end" (start: u32) {
 
 test "lines are numbered as an editor numbers them" {
   for index, line_break in line_breaks {
-    numbers = lines("one{line_break}two\nthree").map(line => line.number)
+    numbers = lines("one{line_break}two\nthree", :refused_after_text).map(line => line.number)
     expect numbers == if index < 3 { [1, 2, 3] } else { [1, 1, 2] }
   }
 }

@@ -71,9 +71,12 @@ fn add_instruction(edit instructions: List<Instruction>, line: Line) {
   instructions.push(Instruction { remaining, action })
 }
 
+// Returns none unless the line is the step with this number.
+fn step_wording(line: Line, number: Int) -> Str? { line.text.strip_prefix("{number}. ") }
+
 // Reports name a step by its number, so the file's numbers have to be the same ones.
 fn parse_step(line: Line, number: Int) -> Step {
-  wording = line.text.strip_prefix("{number}. ")
+  wording = step_wording(line, number)
     else fail line.mistake("expected a line that begins with \"{number}. \", \"when\" or \"for\"")
   Step { wording, test: parse_test(line, wording) }
 }
@@ -94,38 +97,45 @@ fn is_switched_off_step(comment: Str) -> Bool {
   not digits.is_empty() and rest.char_list() is ['.', after, ..] and after.is_space()
 }
 
-// A switched-off step's own depth is unclear, since its "#" may have moved it. So an instruction is
-// measured against the working step above it, or step 1 if there's none.
-fn refuse_if_indented(instruction: Line, step_above: Line?, body: [Line]) {
-  step_line = step_above else body.first_where(line => line.text.starts_with("1. ")) else return
-  if is_indented_under(instruction, step_line) {
-    fail instruction.mistake(
+// The nearest step above a line. An instruction is that step's if it's indented under the line
+// that's held here, and otherwise it's the section's.
+type StepAbove = no_step | working(Line) | switched_off(stand_in: Line)
+
+// A switched-off step's own depth is unclear, since its "#" may have moved it. So the working step
+// above stands in for it, or else step 1. A section that has no step 1 is refused for that.
+fn StepAbove.after_switched_off(take self, step_one: Line?) -> StepAbove {
+  match take self {
+    :working(line) | :switched_off(line) => :switched_off(line)
+    :no_step => if step_one is some(line) { :switched_off(line) } else { :no_step }
+  }
+}
+
+fn give_to_owner(edit section: Section, instruction: Line, above: StepAbove) {
+  match above {
+    :working(step) if is_indented_under(instruction, step) =>
+      add_instruction(edit section.steps[section.steps.size - 1].instructions, instruction)
+    :switched_off(stand_in) if is_indented_under(instruction, stand_in) => fail instruction.mistake(
       "this instruction is under a step that's switched off: switch it off too, or move it"
     )
+    else => add_instruction(edit section.instructions, instruction)
   }
 }
 
 fn parse_section(heading: Line, body: [Line]) -> Section {
-  var section = Section { sizes: parse_heading(heading) }
-  var last_step_line: Line? = none, is_last_step_off = false
+  var section = Section { sizes: parse_heading(heading) }, above = StepAbove.no_step
+  step_one = body.first_where(line => step_wording(line, 1) is not none)
   for line in body {
+    if line.comments_above.any(comment => is_switched_off_step(comment)) {
+      above = above.after_switched_off(step_one)
+    }
+
     if is_prize(line) {
       fail line.mistake("a prize has to come before the first section")
-    }
-
-    if not begins_with(line, "when") {
-      section.steps.push(parse_step(line, section.steps.size + 1))
-      last_step_line = line
-      is_last_step_off = false
-      continue
-    }
-
-    if line.comments_above.any(comment => is_switched_off_step(comment)) { is_last_step_off = true }
-    if is_last_step_off { refuse_if_indented(line, last_step_line, body) }
-    if last_step_line is some(step_line) and is_indented_under(line, step_line) {
-      add_instruction(edit section.steps[section.steps.size - 1].instructions, line)
+    } else if begins_with(line, "when") {
+      give_to_owner(edit section, line, above)
     } else {
-      add_instruction(edit section.instructions, line)
+      section.steps.push(parse_step(line, section.steps.size + 1))
+      above = :working(line)
     }
   }
 

@@ -1,12 +1,13 @@
 // The report of --scenarios: who has each prize, who is out of it, and what the others need.
 import ./combinations { Pick }
 import ./groups { Team }
-import ./prize { Outcome, Prize, Seeds }
+import ./prize { Outcome, Prize }
 import ./procedure { Procedure }
 import ./prospects { Chance, Prospect }
 import ./season { Season }
+import ./seeds { Seeds }
 import ./ways { Way }
-import ./wording { joined, seeds }
+import ./wording { joined, seeds_text }
 
 fn headed_prizes(procedure: Procedure, season: Season) -> List<(Text, Prize)> {
   if procedure.prizes.is_empty() {
@@ -17,7 +18,7 @@ fn headed_prizes(procedure: Procedure, season: Season) -> List<(Text, Prize)> {
   }
 
   procedure.prizes.map(own => {
-    ("{own.name} ({seeds(own.seeds.first, own.seeds.last - own.seeds.first + 1)})", own)
+    ("{own.name} ({seeds_text(own.seeds.first, own.seeds.last - own.seeds.first + 1)})", own)
   })
 }
 
@@ -96,8 +97,9 @@ fn best_chances_first(season: Season, by_team: [Prospect]) -> List<Team> {
 // open tie.
 pub fn write<E>(procedure: Procedure, season: Season, add: fn([u8]) fails E) -> Bool {
   // Each prospect is worked out from the seedings of this procedure and season.
-  claim before prospects.prospect(_, _, all_endings, count) {
-    count == season.remaining.size and all_endings == prospects.endings(procedure, season)
+  claim before prospects.prospect(_, _, all_seeds, count) {
+    count == season.remaining.size
+      and all_seeds == prospects.seeds_by_combination(procedure, season)
   }
 
   // An ineligible team is out of every prize, whatever the games and the ties.
@@ -106,18 +108,18 @@ pub fn write<E>(procedure: Procedure, season: Season, add: fn([u8]) fails E) -> 
   }
 
   game_count = season.remaining.size
-  endings = prospects.endings(procedure, season)
+  all_seeds = prospects.seeds_by_combination(procedure, season)
   add("Scenarios, with {game_count.with_noun("game")} left\n")
 
   var shows_open_tie = false
   for (heading, own) in headed_prizes(procedure, season) {
-    by_team = season.teams().map(team => prospects.prospect(own, team, endings, game_count))
+    by_team = season.teams().map(team => prospects.prospect(own, team, all_seeds, game_count))
     add("\n{heading}\n")
     add(settled_line(season, by_team, "Clinched", :gets))
     add(settled_line(season, by_team, "Open tie", :open_tie))
     for team in best_chances_first(season, by_team) {
       if by_team[team] is :undecided(gets, open_tie) {
-        add(blocks(season, team, gets, open_tie, endings.size))
+        add(blocks(season, team, gets, open_tie, all_seeds.size))
       }
     }
 

@@ -1,9 +1,5 @@
 // What teams play for, such as a bye.
-
-// A run of seeds that includes both ends.
-pub data Seeds { first: Int, last: Int } where 1 <= first <= last
-
-spec fn Seeds.has(self, seed: Int) -> Bool { @first <= seed <= @last }
+import ./seeds { Seeds }
 
 pub data Prize { name: Text, seeds: Seeds }
 

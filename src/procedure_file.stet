@@ -1,7 +1,8 @@
 // Reads a procedure file. README.md describes the language.
 import unicode
-import ./prize { Prize, Seeds }
+import ./prize { Prize }
 import ./procedure { Action, Instruction, Procedure, Section, Sizes, Step, Test, any_size }
+import ./seeds { Seeds }
 import ./source { Line, Mistake }
 
 const tests: List<(Text, Test)> = [

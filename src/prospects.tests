@@ -6,9 +6,8 @@ import ./samples { interlocked_ties, results }
 fn prospects_of(seeds: Str, step: Str, games: Str) -> List<Prospect> {
   procedure = procedure_file.parse("prize P: {seeds}\nfor any tie:\n1. {step}")
   season = results_file.parse(results(games))
-  all_endings = endings(procedure, season)
-  season.teams()
-    .map(team => prospect(procedure.prizes[0], team, all_endings, season.remaining.size))
+  all_seeds = seeds_by_combination(procedure, season)
+  season.teams().map(team => prospect(procedure.prizes[0], team, all_seeds, season.remaining.size))
 }
 
 test "a circular test shares a prize as an unbroken tie does" {

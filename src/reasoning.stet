@@ -3,7 +3,7 @@ import ./groups { Group, Team }
 import ./place { Evidence, Place, Records, Turn, first_seed, waiting_circle }
 import ./procedure { Action, Procedure }
 import ./season { Season }
-import ./wording { joined, names, seed_range, seeds, step_name }
+import ./wording { joined, names, seed_range, seeds_text, step_name }
 
 fn records_text(season: Season, records: Records) -> Text {
   entries = records.map((team, record) => {
@@ -34,7 +34,7 @@ fn separation_text(season: Season, parts: [Group], first: Int) -> Text {
   for teams in parts {
     verb = if teams.size == 1 { "takes" } else { "stay tied for" }
     count = season.seed_count(teams)
-    clauses.push("{names(season, teams)} {verb} {seeds(seed, count)}")
+    clauses.push("{names(season, teams)} {verb} {seeds_text(seed, count)}")
     seed += count
   }
 

@@ -21,7 +21,7 @@ pub fn seed_label(season: Season, team: Team, first: Int, count: Int) -> Text {
   if season.is_eligible(team) { seed_range(first, count) } else { "-" }
 }
 
-pub fn seeds(first: Int, count: Int) -> Text {
+pub fn seeds_text(first: Int, count: Int) -> Text {
   if count == 0 { return "no seed" }
   "{if count == 1 { "seed" } else { "seeds" }} {seed_range(first, count)}"
 }
@@ -33,7 +33,7 @@ pub fn step_name(procedure: Procedure, at: Position) -> Text {
 expect joined(["a"]) == "a"
 expect joined(["a", "b"]) == "a and b"
 expect joined(["a", "b", "c"]) == "a, b and c"
-expect seeds(2, 0) == "no seed"
-expect seeds(2, 1) == "seed 2"
-expect seeds(2, 3) == "seeds 2-4"
-expect seeds(1, Int.max_value()) == "seeds 1-{Int.max_value()}"
+expect seeds_text(2, 0) == "no seed"
+expect seeds_text(2, 1) == "seed 2"
+expect seeds_text(2, 3) == "seeds 2-4"
+expect seeds_text(1, Int.max_value()) == "seeds 1-{Int.max_value()}"

@@ -17,9 +17,7 @@ fn headed_prizes(procedure: Procedure, season: Season) -> List<(Text, Prize)> {
     })
   }
 
-  procedure.prizes.map(own => {
-    ("{own.name} ({seeds_text(own.seeds.first, own.seeds.last - own.seeds.first + 1)})", own)
-  })
+  procedure.prizes.map(own => ("{own.name} ({seeds_text(own.seeds)})", own))
 }
 
 // A game's position among those left, and who has to win it.

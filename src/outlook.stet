@@ -1,11 +1,12 @@
 // The report on the remaining games: the seeding for each combination of winners.
 import unicode
 import ./combinations { Pick, is_ending, number, played_out }
-import ./place { Place, first_seed, waiting_circle }
+import ./place { Place, waiting_circle }
 import ./procedure { Procedure }
 import ./season { Game, Season }
 import ./seeding
-import ./wording { seed_label, seed_range }
+import ./seeds { Seeds, SeedsByTeam }
+import ./wording { seed_label }
 
 fn game_text(season: Season, game: Game) -> Text {
   "{season.names[game.winner]} over {season.names[game.loser]}"
@@ -26,17 +27,15 @@ fn fixture_table(season: Season) -> Text {
   unicode.format_table(rows, [:right])
 }
 
-fn place_text(season: Season, places: [Place], index: Size) -> Text {
+fn place_text(season: Season, places: [Place], index: Size, held: SeedsByTeam) -> Text {
   own = places[index]
-  first = first_seed(season, places, index)
-  count = season.seed_count(own.teams)
   var text = ""
   for at, team in own.teams {
     if at > 0 { text.add(" = ") }
 
     // Eligible teams that are side by side have their seeds written once.
     if at == 0 or not season.is_eligible(team) or not season.is_eligible(own.teams[at - 1]) {
-      text.add("{seed_label(season, team, first, count)} ")
+      text.add("{seed_label(held[team])} ")
     }
 
     text.add(season.names[team])
@@ -50,15 +49,15 @@ fn place_text(season: Season, places: [Place], index: Size) -> Text {
   }
 }
 
-// How many combinations give a team each place, by its first seed and its number of seeds.
-type Tally = Map<(Int, Int), Int>
+// How many combinations give a team each seed, or each run of seeds that it shares.
+type Tally = Map<Seeds, Int>
 
 fn tally_table(season: Season, tallies: [Tally]) -> Text {
   var rows = List<List<Text>>()
   eligible = season.teams().filter(team => season.is_eligible(team))
   for team in eligible.sorted_by(team => tallies[team].keys().sorted()) {
-    counts = tallies[team].keys().sorted().map(((first, size)) => {
-      "{if size > 1 { "tied " } else { "" }}{seed_range(first, size)} ({tallies[team][(first, size)]})"
+    counts = tallies[team].keys().sorted().map(held => {
+      "{if held.is_single() { "" } else { "tied " }}{held} ({tallies[team][held]})"
     })
 
     rows.push([season.names[team], counts.join(", ")])
@@ -85,12 +84,12 @@ pub fn write<E>(procedure: Procedure, season: Season, add: fn([u8]) fails E) {
     invariant picks.size == season.remaining.size and number(picks) == seeding.seed.calls.size
 
     places = seeding.seed(procedure, played_out(season, picks))
-    order = List.filled_by(places.size, index => place_text(season, places, index))
+    held = seeds.by_team(season, places)
+    order = List.filled_by(places.size, index => place_text(season, places, index, held))
     add("\n{picks_text(season, picks)}\n  {order.join(", ")}\n")
 
-    for index, own in places {
-      shared_seeds = (first_seed(season, places, index), season.seed_count(own.teams))
-      for team in own.teams { tallies[team].increment(shared_seeds) }
+    for team in 0..held.size {
+      if held[team] is some(own) { tallies[team].increment(own) }
     }
 
     if not combinations.advance(edit picks) { break }

@@ -1,7 +1,8 @@
 // A place in the standings, and the reasoning that led to it.
 import ./groups { Group, Team }
 import ./procedure { Action, Position }
-import ./season { Record, Season }
+import ./season { Record }
+import ./seeds { Seeds }
 
 pub type Records = Map<Team, Record>
 
@@ -27,7 +28,7 @@ pub data Finding { evidence: List<Evidence>, verdict: Verdict }
 pub data Turn {
   position: Position,
   teams: Group,
-  first_seed: Int,
+  seeds: Seeds?,  // Those that the teams are tied for.
   finding: Frozen<Finding>,
   action: Action? = none,  // What this place was told to do, if the step left it in a smaller tie.
 }
@@ -49,11 +50,6 @@ pub data Place {
 }
 
 pub fn Place.is_tie(self) -> Bool { @teams.size > 1 }
-
-// The next seed to be given, after those of the places above `index`.
-pub fn first_seed(season: Season, places: [Place], index: Size) -> Int {
-  1 + places[..index].sum(above => season.seed_count(above.teams))
-}
 
 // If the tie at `index` waits on itself through other ties, returns those, in the order that each
 // waits on the next.

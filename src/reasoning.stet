@@ -1,9 +1,10 @@
 // Puts a place's trail into words. Each seed's account stands alone, so that it can be quoted.
 import ./groups { Group, Team }
-import ./place { Evidence, Place, Records, Turn, first_seed, waiting_circle }
+import ./place { Evidence, Place, Records, Turn, waiting_circle }
 import ./procedure { Action, Procedure }
 import ./season { Season }
-import ./wording { joined, names, seed_range, seeds_text, step_name }
+import ./seeds { Seeds, SeedsByTeam }
+import ./wording { joined, names, seeds_text, step_name }
 
 fn records_text(season: Season, records: Records) -> Text {
   entries = records.map((team, record) => {
@@ -29,13 +30,12 @@ fn evidence_text(season: Season, evidence: Evidence) -> Text {
   }
 }
 
-fn separation_text(season: Season, parts: [Group], first: Int) -> Text {
-  var clauses = List<Text>(), seed = first
-  for teams in parts {
+fn separation_text(season: Season, tied_for: Seeds?, parts: [Group]) -> Text {
+  shares = seeds.of_parts(season, tied_for, parts)
+  var clauses = List<Text>()
+  for index, teams in parts {
     verb = if teams.size == 1 { "takes" } else { "stay tied for" }
-    count = season.seed_count(teams)
-    clauses.push("{names(season, teams)} {verb} {seeds_text(seed, count)}")
-    seed += count
+    clauses.push("{names(season, teams)} {verb} {seeds_text(shares[index])}")
   }
 
   "{clauses.join("; ")}."
@@ -54,7 +54,7 @@ fn level_text(season: Season, turn: Turn) -> Text {
 fn verdict_text(season: Season, turn: Turn) -> Text {
   match turn.finding.verdict {
     :level => level_text(season, turn)
-    :separated(parts) => separation_text(season, parts, turn.first_seed)
+    :separated(parts) => separation_text(season, turn.seeds, parts)
     :needs_ranking(name, teams) =>
       "The results have no \"ranking {name}:\" line with {names(season, teams)}."
     :needs_order(awaited) => "The answer depends on the order of {names(season, awaited)}."
@@ -112,36 +112,42 @@ fn with_record(season: Season, team: Team) -> Text {
 }
 
 // Returns no text unless the place is an open tie that leaves its one seed in no doubt.
-fn certain_seed_line(season: Season, own: Place, eligible: [Team], seed: Int) -> Text {
-  if not own.is_tie() or eligible.size != 1 { return "" }
-  name = season.names[eligible[0]]
-  "  {name} takes seed {seed} in any order, as the only eligible team in this tie.\n"
+fn certain_seed_line(own: Place, name: Str, taken: Seeds) -> Text {
+  if not own.is_tie() or not taken.is_single() { return "" }
+  "  {name} takes seed {taken} in any order, as the only eligible team in this tie.\n"
 }
 
 // A place's eligible teams share one account, and each of the others has its own.
-fn accounts(season: Season, own: Place, first: Int, body: Str) -> List<Text> {
+fn accounts(season: Season, own: Place, held: SeedsByTeam, body: Str) -> List<Text> {
   eligible = own.teams.filter(team => season.is_eligible(team))
   var found = List<Text>()
   for team in own.teams {
-    if not season.is_eligible(team) {
-      found.push("Ineligible: {with_record(season, team)}\n{body}")
-    } else if team == eligible[0] {
-      title = if eligible.size == 1 { "Seed" } else { "Seeds" }
-      holders = eligible.map(holder => with_record(season, holder))
-      heading = "{title} {seed_range(first, eligible.size)}: {joined(holders)}"
-      found.push("{heading}\n{body}{certain_seed_line(season, own, eligible, first)}")
+    match held[team] {
+      none => found.push("Ineligible: {with_record(season, team)}\n{body}")
+      some(taken) => if team == eligible[0] {
+        title = if taken.is_single() { "Seed" } else { "Seeds" }
+        holders = eligible.map(holder => with_record(season, holder))
+        last_line = certain_seed_line(own, season.names[team], taken)
+        found.push("{title} {taken}: {joined(holders)}\n{body}{last_line}")
+      }
     }
   }
 
   found
 }
 
-pub fn explain(procedure: Procedure, season: Season, places: [Place], index: Size) -> Text {
+pub fn explain(
+  procedure: Procedure,
+  season: Season,
+  places: [Place],
+  index: Size,
+  held: SeedsByTeam,
+) -> Text {
   own = places[index]
   var lines: List<Text> = [conference_line(season, own)]
   for turn in own.trail { lines.append(turn_lines(procedure, season, turn, own)) }
   if why_open(season, places, index) is some(reason) { lines.push("{reason} No winner is picked.") }
 
   body = lines.map(line => "  {line}\n").join("")
-  accounts(season, own, first_seed(season, places, index), body).join("\n")
+  accounts(season, own, held, body).join("\n")
 }

@@ -1,9 +1,10 @@
 // The report on one seeding: a table, and then the reasoning for each seed.
 import unicode
-import ./place { Place, first_seed, waiting_circle }
+import ./place { Place, waiting_circle }
 import ./procedure { Procedure }
 import ./reasoning
 import ./season { Season }
+import ./seeds { SeedsByTeam }
 import ./wording { seed_label, step_name }
 
 fn decided_by(procedure: Procedure, places: [Place], index: Size) -> Text {
@@ -14,14 +15,12 @@ fn decided_by(procedure: Procedure, places: [Place], index: Size) -> Text {
   step_name(procedure, turn.position)
 }
 
-fn seed_table(procedure: Procedure, season: Season, places: [Place]) -> Text {
+fn seed_table(procedure: Procedure, season: Season, places: [Place], held: SeedsByTeam) -> Text {
   var rows: List<List<Text>> = [["Seed", "Team", "Record", "Decided by"]]
   for index, own in places {
-    first = first_seed(season, places, index)
-    count = season.seed_count(own.teams)
     reason = decided_by(procedure, places, index)
     for team in own.teams {
-      label = seed_label(season, team, first, count)
+      label = seed_label(held[team])
       rows.push([label, season.names[team], "{season.conference_record(team)}", reason])
     }
   }
@@ -30,9 +29,10 @@ fn seed_table(procedure: Procedure, season: Season, places: [Place]) -> Text {
 }
 
 pub fn seeding_report(procedure: Procedure, season: Season, places: [Place]) -> Text {
-  var text = seed_table(procedure, season, places)
+  held = seeds.by_team(season, places)
+  var text = seed_table(procedure, season, places, held)
   for index in 0..places.size {
-    text.add("\n{reasoning.explain(procedure, season, places, index)}")
+    text.add("\n{reasoning.explain(procedure, season, places, index, held)}")
   }
 
   text

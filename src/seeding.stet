@@ -2,9 +2,10 @@
 // either leaves a place whole or replaces it with smaller ones.
 import ./compare
 import ./groups { Group, Team, appearances, outscores, split }
-import ./place { Place, Status, Turn, first_seed }
+import ./place { Place, Status, Turn }
 import ./procedure { Position, Procedure }
 import ./season { Season, finishes_above }
+import ./seeds
 import ./trails {
   follows_procedure, has_reasons, is_at, is_whole_tier, keeps_separations, leads_to, next_after,
   reasons_stand,
@@ -165,7 +166,7 @@ fn take_step(
   turn = Turn {
     position,
     teams: tie.teams,
-    first_seed: first_seed(season, places, index),
+    seeds: seeds.of_place(season, places, index),
     finding: Frozen.of(finding),
   }
 

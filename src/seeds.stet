@@ -1,11 +1,22 @@
 // Which seeds each team has. The eligible teams are numbered from 1 in the order of their places,
 // and those in a tie share a run of seeds. Wherever there's no seed to have, the answer is none.
-import ./groups { Team }
-import ./place { Place, first_seed }
+import ./groups { Group, Team }
+import ./place { Place }
 import ./season { Season }
+import ./seeding { has_each_team_once, times_placed }
 
 // A run of seeds that includes both ends.
 pub data Seeds { first: Int, last: Int } where 1 <= first <= last
+
+pub Seeds is Ordered
+
+pub Seeds is Shown {
+  fn text(self) -> Text {
+    if @is_single() { "{@first}" } else { "{@first}-{@last}" }
+  }
+}
+
+pub fn Seeds.is_single(self) -> Bool { @first == @last }
 
 pub spec fn Seeds.has(self, seed: Int) -> Bool { @first <= seed <= @last }
 
@@ -32,17 +43,53 @@ pub spec fn are_seeds_of(seeds: [Seeds?], places: [Place], season: Season) -> Bo
     and every team, own in seeds { has_seeds(season, places, team, own) }
 }
 
-pub fn of_team(season: Season, places: [Place], team: Team) -> Seeds? {
-  claim has_seeds(season, places, team, result)
-
-  if not season.is_eligible(team) { return none }
-  index = places.find_where(own => own.teams.has(team)) else panic("every team has a place")
-  first = first_seed(season, places, index)
-  Seeds { first, last: first + season.seed_count(places[index].teams) - 1 }
+// A seed for each of these teams that's eligible, from `first` on.
+fn run_from(first: Int, season: Season, teams: [Team]) -> Seeds? {
+  count = season.seed_count(teams)
+  if count == 0 { none } else { Seeds { first, last: first + count - 1 } }
 }
 
-pub fn by_team(season: Season, places: [Place]) -> SeedsByTeam {
-  claim are_seeds_of(result, places, season)
+pub fn of_place(season: Season, places: [Place], index: Size) -> Seeds? {
+  taken = places[..index].sum(above => season.seed_count(above.teams))
+  run_from(1 + taken, season, places[index].teams)
+}
 
-  List.filled_by(season.names.size, team => of_team(season, places, team))
+// Shares out a tie's seeds among the parts that a step has split it into.
+pub fn of_parts(season: Season, tied_for: Seeds?, parts: [Group]) -> List<Seeds?> {
+  whole = tied_for else return List.filled(parts.size, none)
+  var shares = List<Seeds?>(), next = whole.first
+  for teams in parts {
+    shares.push(run_from(next, season, teams))
+    next += season.seed_count(teams)
+  }
+
+  shares
+}
+
+// Every report takes a team's seeds from here.
+pub fn by_team(season: Season, places: [Place]) -> SeedsByTeam {
+  claim if has_each_team_once(places, season) { are_seeds_of(result, places, season) }
+
+  var found: SeedsByTeam = List.filled(season.names.size, none)
+  for index, own in places {
+    // Each team has its seeds, unless its place is still to come.
+    invariant every team, held in found {
+      has_seeds(season, places, team, held)
+        or (held is none and times_placed(places[..index], team) == 0)
+    }
+
+    shared_seeds = of_place(season, places, index)
+    for at, holder in own.teams {
+      invariant every team, held in found {
+        has_seeds(season, places, team, held)
+          or (held is none
+            and times_placed(places[..index], team) == 0
+            and not own.teams[..at].has(team))
+      }
+
+      if season.is_eligible(holder) { found[holder] = shared_seeds }
+    }
+  }
+
+  found
 }

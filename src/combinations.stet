@@ -1,5 +1,5 @@
-// The ways that the remaining games can go. A combination has a pick for each game, and is written
-// as a code such as "ABA".
+// The combinations of winners of the remaining games. Each has a pick for every game, and is
+// written as a code such as "ABA".
 import ./season { Fixture, Game, Season }
 
 pub table Pick | letter: Str {

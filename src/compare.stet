@@ -138,7 +138,7 @@ fn teams_of(places: [Place]) -> Group { places.flat_map(other => other.teams).so
 
 fn opponent_groups(places: [Place], tied: TiedOpponents) -> List<Group> {
   match tied {
-    :in_seed_order => places.map(other => other.teams)
+    :one_by_one => places.map(other => other.teams)
     :together => places.chunks_by(other => other.tier).map(tier => teams_of(tier))
   }
 }
@@ -153,7 +153,7 @@ fn walk(
 ) -> Finding {
   claim keeps_teams(result.verdict, places[index].teams)
   claim is_by_opponents(result, season, places[index].teams)
-  claim if tied is :in_seed_order { is_certain(result.verdict, season, places, index, reach) }
+  claim if tied is :one_by_one { is_certain(result.verdict, season, places, index, reach) }
 
   teams = places[index].teams
   var stops = opponent_groups(places[..index], tied)
@@ -165,12 +165,12 @@ fn walk(
   var evidence = List<Evidence>()
   for passed, opponents in stops {
     invariant agrees_with_all(:level, evidence, season, teams)
-    invariant if tied is :in_seed_order {
+    invariant if tied is :one_by_one {
       every stop in 0..passed { none_separates(season, teams, stops[stop]) }
     }
 
     finding = match tied {
-      :in_seed_order => against_in_any_order(season, teams, opponents)
+      :one_by_one => against_in_any_order(season, teams, opponents)
       :together => against_together(season, teams, opponents)
     }
 
@@ -209,7 +209,7 @@ pub fn run(test: Test, season: Season, places: [Place], index: Size) -> Finding 
   claim is_right(result, test, season, places[index].teams)
 
   // No tie is broken by guessing how another one will end.
-  claim if test is :walk(reach, :in_seed_order) {
+  claim if test is :walk(reach, :one_by_one) {
     is_certain(result.verdict, season, places, index, reach)
   }
 

@@ -34,7 +34,7 @@ pub data Turn {
 }
 
 pub type Status =
-  | seeded
+  | alone
   | due(Position)
   | waiting(Position, Group)
   | unranked

@@ -37,9 +37,9 @@ pub type Meetings = any_number | at_least_once | equally_often
 // How far down the standings a walk goes.
 pub type Reach = higher_finishers | other_teams
 
-// How a walk meets opponents who are tied themselves: one by one as they're seeded, or as one
+// How a walk meets opponents who are tied themselves: one by one as they finish, or as one
 // opponent for each conference percentage, however that tie is broken.
-pub type TiedOpponents = in_seed_order | together
+pub type TiedOpponents = one_by_one | together
 
 pub type Test = among_tied(Meetings) | higher_combined | walk(Reach, TiedOpponents) | ranking(Text)
 

@@ -10,12 +10,12 @@ const tests: List<(Text, Test)> = [
   ("record among tied teams, if all have met", :among_tied(:at_least_once)),
   ("record among tied teams, if all have met equally often", :among_tied(:equally_often)),
   ("record against all higher finishers", :higher_combined),
-  ("record against each higher finisher", :walk(:higher_finishers, :in_seed_order)),
+  ("record against each higher finisher", :walk(:higher_finishers, :one_by_one)),
   (
     "record against each higher finisher, taking ties together",
     :walk(:higher_finishers, :together),
   ),
-  ("record against each other team", :walk(:other_teams, :in_seed_order)),
+  ("record against each other team", :walk(:other_teams, :one_by_one)),
   ("record against each other team, taking ties together", :walk(:other_teams, :together)),
 ]
 

@@ -98,7 +98,7 @@ fn why_waiting(season: Season, places: [Place], index: Size, awaited: Group) -> 
 fn why_open(season: Season, places: [Place], index: Size) -> Text? {
   own = places[index]
   match own.status {
-    :seeded => none
+    :alone => none
     :no_section => "UNBROKEN TIE: the procedure has no section for {own.teams.size} teams."
     :out_of_steps => "UNBROKEN TIE: the procedure has no more steps."
     :unranked => "UNBROKEN TIE: it waits for that ranking."

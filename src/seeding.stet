@@ -37,7 +37,7 @@ pub spec fn respects_records(places: [Place], season: Season) -> Bool {
 }
 
 fn starting_status(procedure: Procedure, size: Int) -> Status {
-  if size == 1 { return :seeded }
+  if size == 1 { return :alone }
   if procedure.start(size) is some(position) { :due(position) } else { :no_section }
 }
 
@@ -104,7 +104,7 @@ fn smaller_place(procedure: Procedure, tie: Place, turn: Turn, teams: Group) -> 
   }
 
   if teams.size == 1 {
-    return Place { ..tie, teams, trail: tie.trail + [turn], status: :seeded }
+    return Place { ..tie, teams, trail: tie.trail + [turn], status: :alone }
   }
 
   action = procedure.action_after(turn.position, teams.size)
@@ -201,7 +201,7 @@ fn next_tie(places: [Place]) -> (Size, Position)? {
   none
 }
 
-// Returns the places from the first seed to the last. A place with several teams is an open tie.
+// Returns the places from the highest to the lowest. A place with several teams is an open tie.
 pub fn seed(procedure: Procedure, season: Season) -> List<Place> {
   claim has_each_team_once(result, season)
   claim respects_records(result, season)
@@ -222,7 +222,7 @@ pub fn seed(procedure: Procedure, season: Season) -> List<Place> {
     // A step only shares out the teams of one place.
     invariant has_each_team_once(places, season)
 
-    // It keeps them within that place's own seeds.
+    // It moves none of them past another place.
     invariant respects_records(places, season)
 
     // It adds a turn to their trails, which is the reason for any new order among them.

@@ -97,12 +97,12 @@ pub spec fn leads_to(procedure: Procedure, season: Season, trail: [Turn], teams:
     and leaves_together(turn, teams)
 }
 
-// A team alone has its seed, and a tie stops only where the procedure can't go on.
+// A team alone needs no more steps, and a tie stops only where the procedure can't go on.
 pub spec fn has_true_status(procedure: Procedure, own: Place) -> Bool {
-  if own.teams.size <= 1 { return own.teams.size == 1 and own.status is :seeded }
+  if own.teams.size <= 1 { return own.teams.size == 1 and own.status is :alone }
   next = next_after(procedure, own.trail, own.teams.size)
   match own.status {
-    :seeded => false
+    :alone => false
     :due(position) => is_at(next, position)
     :no_section => next is :no_section
     :out_of_steps => next is :step(section, step)

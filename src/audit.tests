@@ -15,7 +15,7 @@ fn Page.next_line(edit self) -> Text {
 
 pub fn Page.expect_line(edit self, expected: Str) { expect @next_line() == expected }
 
-// Columns are at least two spaces apart. The fixed cases in main.tests check how they line up.
+// Columns are at least two spaces apart. The fixed cases in end_to_end/ check how they line up.
 fn Page.expect_row(edit self, cells: [Text]) {
   line = @next_line()
   expect line.split_text("  ").map(cell => "{cell.trim()}").filter(cell => cell != "") == cells
@@ -94,12 +94,12 @@ fn excuse(world: World, kind: Kind, tied: [Int]) -> Text? {
   "It doesn't apply: some of these teams have met more often than others."
 }
 
-// Every team that shares a seed is shown, down to the first seed that has one which separates.
+// All the teams at each position are shown, down to the first where one separates the tie.
 fn walk_evidence(world: World, visit: Visit, others: [Int]) -> List<Text> {
   var lines = List<Text>()
-  by_seed = others.group_by(team => visit.seeds[team])
-  for seed in by_seed.keys().sorted() {
-    level = alphabetical(world, by_seed[seed])
+  by_position = others.group_by(team => visit.positions[team])
+  for position in by_position.keys().sorted() {
+    level = alphabetical(world, by_position[position])
     for team in level { lines.push(records_against(world, visit.tied, [team])) }
     if level.all(team => against(world, visit.tied, [team]).sum() == 0) { continue }
     if level.size > 1 and visit.answer is :decided(_) {
@@ -114,7 +114,7 @@ fn walk_evidence(world: World, visit: Visit, others: [Int]) -> List<Text> {
 
 fn tier_evidence(world: World, kind: Kind, visit: Visit) -> List<Text> {
   var lines = List<Text>()
-  for tier in model.tiers(world, kind, visit.tied, visit.seeds) {
+  for tier in model.tiers(world, kind, visit.tied, visit.positions) {
     lines.push(records_against(world, visit.tied, tier))
     if against(world, visit.tied, tier).sum() > 0 { break }
   }
@@ -129,7 +129,7 @@ fn rank_evidence(world: World, order: [Int], tied: [Int]) -> Text {
 }
 
 fn evidence(world: World, kind: Kind, visit: Visit) -> List<Text> {
-  others = model.opponents(kind, visit.tied, visit.seeds)
+  others = model.opponents(kind, visit.tied, visit.positions)
   match kind {
     :among | :among_all_met | :among_evenly => [
       excuse(world, kind, visit.tied) else records(world, visit.tied, visit.tied),
@@ -164,7 +164,7 @@ fn Page.expect_circle_of_wins(edit self, world: World, tied: [Int]) {
   for index in 1..teams.size { expect took_series(world, teams[index - 1], teams[index]) }
 }
 
-// The teams that a step moved down by this many seeds.
+// The teams that a step moved down by this many positions.
 fn dropped_by(visit: Visit, drops: [Int], drop: Int) -> List<Int> {
   worlds.numbers(drops.size).filter(index => drops[index] == drop).map(index => visit.tied[index])
 }
@@ -173,7 +173,7 @@ fn verdict(world: World, kind: Kind, visit: Visit) -> Text {
   match visit.answer {
     :decided(drops) if drops.sum() == 0 => "Nobody separates."
     :decided(drops) => {
-      var after = copy visit.seeds
+      var after = copy visit.positions
       for index, team in visit.tied { after[team] += drops[index] }
       clauses = Set.of(drops).keys().sorted().map(drop => {
         teams = dropped_by(visit, drops, drop)
@@ -238,9 +238,9 @@ fn why_open(world: World, standings: Standings, tied: [Int]) -> Text {
 // The account is that of `subjects`, who are some or all of the teams in one place.
 fn Page.expect_account(edit self, world: World, standings: Standings, subjects: [Int]) {
   team = subjects[0]
-  tied = standings.holders(standings.seeds[team])
+  tied = standings.holders(standings.positions[team])
   holders = subjects.map(own => "{world.names[own]} ({won_lost(world, own, world.teams())})")
-  title = match standings.given(world, team) {
+  title = match standings.seeds(world, team) {
     [] => "Ineligible"
     [seed] => "Seed {seed}"
     [first, .., last] => "Seeds {first}-{last}"
@@ -258,7 +258,7 @@ fn Page.expect_account(edit self, world: World, standings: Standings, subjects: 
     @expect_line("  {why_open(world, standings, tied)} No winner is picked.")
 
     // An account that leaves the tie open has to say so if its seed is still certain.
-    if standings.given(world, team) is [seed] {
+    if standings.seeds(world, team) is [seed] {
       reason = "as the only eligible team in this tie"
       @expect_line("  {world.names[team]} takes seed {seed} in any order, {reason}.")
     }
@@ -267,13 +267,24 @@ fn Page.expect_account(edit self, world: World, standings: Standings, subjects: 
 
 fn decided_by(world: World, standings: Standings, team: Int) -> Text {
   if standings.circle(team) is not none { return "CIRCULAR TEST" }
-  if standings.holders(standings.seeds[team]).size > 1 { return "UNBROKEN TIE" }
+  if standings.holders(standings.positions[team]).size > 1 { return "UNBROKEN TIE" }
   standings.visits[team].last().map(visit => step_title(world, visit)) else "Conference record"
 }
 
-// The teams that hold or share each seed, from the first seed to the last.
+// The teams that hold or share each position, from the first to the last.
 fn lineup(world: World, standings: Standings) -> List<List<Int>> {
-  Set.of(standings.seeds).keys().sorted().map(seed => alphabetical(world, standings.holders(seed)))
+  Set.of(standings.positions)
+    .keys()
+    .sorted()
+    .map(position => alphabetical(world, standings.holders(position)))
+}
+
+// A tie's eligible teams are shown together, since they share its seeds. An ineligible team shares
+// nothing, even with another one, so it's shown by itself.
+type Sharing = together | apart(team: Int)
+
+fn sharing(world: World, team: Int) -> Sharing {
+  if world.ineligible.has(team) { :apart(team) } else { :together }
 }
 
 // Checks the table, and then the account of each seed.
@@ -282,7 +293,7 @@ pub fn Page.expect_seeding(edit self, world: World, standings: Standings) {
   for tied in lineup(world, standings) {
     for team in tied {
       @expect_row([
-        span_of(standings.given(world, team)),
+        span_of(standings.seeds(world, team)),
         world.names[team],
         won_lost(world, team, world.teams()),
         decided_by(world, standings, team),
@@ -291,7 +302,7 @@ pub fn Page.expect_seeding(edit self, world: World, standings: Standings) {
   }
 
   for tied in lineup(world, standings) {
-    for _, subjects in tied.group_by(team => if world.ineligible.has(team) { team } else { -1 }) {
+    for _, subjects in tied.group_by(team => sharing(world, team)) {
       @expect_line("")
       @expect_account(world, standings, subjects)
     }
@@ -321,8 +332,8 @@ pub fn combination_title(world: World, code: Str) -> Text {
 
 fn short_seeding(world: World, standings: Standings) -> Text {
   entries = lineup(world, standings).map(tied => {
-    runs = tied.chunks_by(team => if world.ineligible.has(team) { team } else { -1 }).map(run => {
-      "{span_of(standings.given(world, run[0]))} {run.map(team => world.names[team]).join(" = ")}"
+    runs = tied.chunks_by(team => sharing(world, team)).map(run => {
+      "{span_of(standings.seeds(world, run[0]))} {run.map(team => world.names[team]).join(" = ")}"
     })
 
     entry = runs.join(" = ")
@@ -334,9 +345,9 @@ fn short_seeding(world: World, standings: Standings) -> Text {
 }
 
 // The teams with the best chances come first.
-fn Page.expect_possible_seeds(edit self, world: World, endings: [Standings]) {
-  spans = world.teams().map(team => endings.filter_map(ending => {
-    seeds = ending.given(world, team)
+fn Page.expect_possible_seeds(edit self, world: World, by_combination: [Standings]) {
+  spans = world.teams().map(team => by_combination.filter_map(standings => {
+    seeds = standings.seeds(world, team)
     (try seeds.first(), seeds.size)
   }))
 
@@ -361,17 +372,17 @@ pub fn Page.expect_outlook(edit self, world: World) {
   }
 
   for line in ["", "Seeding for each combination of winners"] { @expect_line(line) }
-  var endings = List<Standings>()
+  var by_combination = List<Standings>()
   for code in codes(world.fixtures.size) {
-    ending = model.final_standings(world.after(code))
+    standings = model.final_standings(world.after(code))
     @expect_line("")
     @expect_line(combination_title(world, code))
-    @expect_line("  {short_seeding(world, ending)}")
-    endings.push(ending)
+    @expect_line("  {short_seeding(world, standings)}")
+    by_combination.push(standings)
   }
 
   for line in ["", "Possible seeds (and in how many combinations)", ""] { @expect_line(line) }
-  @expect_possible_seeds(world, endings)
+  @expect_possible_seeds(world, by_combination)
 }
 
 pub fn warning(counts: Str) -> Text {
@@ -391,7 +402,7 @@ pub fn standard_error(world: World) -> Text {
   warning(entries.join("; "))
 }
 
-// The ways to pick `size` results from the games at `from` and later, in the order that they're
+// The sets of `size` results from the games at `from` and later, in the order that they're
 // printed. Each result is a game and its letter in a code.
 fn result_sets(size: Int, from: Int, game_count: Int) -> List<List<(Int, u8)>> {
   if size == 0 { return [[]] }
@@ -433,8 +444,8 @@ fn result_text(world: World, game: Int, letter: u8) -> Text {
 // How many of the seeds that a team holds or shares are in a prize.
 type Share = all_seeds | some_seeds | no_seeds
 
-fn share_of(world: World, prize: Span, ending: Standings, team: Int) -> Share {
-  inside = ending.given(world, team).map(seed => prize.fits(seed))
+fn share_of(world: World, prize: Span, standings: Standings, team: Int) -> Share {
+  inside = standings.seeds(world, team).map(seed => prize.fits(seed))
   if not inside.has(true) {
     :no_seeds
   } else if inside.has(false) {
@@ -492,11 +503,12 @@ fn Page.expect_settled(edit self, world: World, shares: [List<Share>], label: St
   expect line == "  {label}: {in_words(shown)}"
 }
 
-fn Page.expect_prize(edit self, world: World, endings: [Standings], prize: Span) {
-  shares = world.teams().map(team => endings.map(ending => share_of(world, prize, ending, team)))
+fn Page.expect_prize(edit self, world: World, by_combination: [Standings], prize: Span) {
+  shares = world.teams()
+    .map(team => by_combination.map(standings => share_of(world, prize, standings, team)))
   @expect_settled(world, shares, "Clinched", :all_seeds)
   @expect_settled(world, shares, "Open tie", :some_seeds)
-  for count in reverse 0..endings.size {
+  for count in reverse 0..by_combination.size {
     for team in alphabetical(world, world.teams()) {
       if Set.of(shares[team]).size > 1 and shares[team].count(own => own is :all_seeds) == count {
         @expect_block(world, team, shares[team], :all_seeds)
@@ -511,13 +523,13 @@ fn Page.expect_prize(edit self, world: World, endings: [Standings], prize: Span)
 // Checks all that --scenarios prints, for prizes that have these headings and seeds.
 pub fn expect_scenarios(world: World, prizes: [(Text, Span)], printed: Str) {
   count = world.fixtures.size
-  endings = codes(count).map(code => model.final_standings(world.after(code)))
+  by_combination = codes(count).map(code => model.final_standings(world.after(code)))
   var page = Page(printed)
   page.expect_line("Scenarios, with {count} {if count == 1 { "game" } else { "games" }} left")
   for (heading, prize) in prizes {
     page.expect_line("")
     page.expect_line(heading)
-    page.expect_prize(world, endings, prize)
+    page.expect_prize(world, by_combination, prize)
   }
 
   page.expect_end()

@@ -28,7 +28,7 @@ pub fn expect_open_tie(procedure: Str, season: Str, phrases: [Str]) {
 pub fn checked_run(arguments: Str, heading: Str, world: World) -> Page {
   run = run_command(arguments)
   expected = model.final_standings(world)
-  has_open_tie = Set.of(expected.seeds).size < world.names.size
+  has_open_tie = Set.of(expected.positions).size < world.names.size
   expect (run.exit_code, run.stderr)
     == (if has_open_tie { 1 } else { 0 }, audit.standard_error(world))
 

@@ -113,7 +113,7 @@ test "any run that's advised has at most 2^20 combinations, and the report says 
     for count in 1..=70 {
       combinations *= 2
       write_file("r", long_series(count))
-      (ending, refusal) = if combinations <= 1_048_576 {
+      (advice, refusal) = if combinations <= 1_048_576 {
         (
           "{combinations} combinations of winners aren't listed. To list them, pass --max-games {count}",
           "--scenarios needs --max-games {count}",
@@ -127,7 +127,7 @@ test "any run that's advised has at most 2^20 combinations, and the report says 
 
       for limit in [0, count - 1] {
         run = run_command("p r --max-games {limit}")
-        expect run.exit_code == 0 and run.stdout.ends_with("\n\nThe {ending}.\n")
+        expect run.exit_code == 0 and run.stdout.ends_with("\n\nThe {advice}.\n")
         expect run_command("p r --scenarios --max-games {limit}") == refused(refusal)
       }
 
